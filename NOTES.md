@@ -1,0 +1,20 @@
+# Notes
+
+## Open questions
+- **Does "count one another" mean giving counts, or measuring?** Both are offered. A stream of
+  counts sets the widths and piece lengths of another stream, and `stripe_widths` turns a stream's
+  own stripes into counts.
+- **Does the thread count include the lead-in?** It's taken to be for one repeat, without the
+  lead-in, since that's the number that a designer multiplies.
+- **What's a step?** One instruction, and not one thread, since a single thread can take any amount
+  of work and the budget should bound the time.
+- **May a width be 0?** It's refused, since a stream of zeros would leave an "endless" stream with
+  no next thread. `select` is the way to leave threads out.
+
+## Rules that must always hold
+1. The lead-in, and then the repeat laid end to end, is my stream, thread for thread, forever.
+2. No shorter repeat does that, after any lead-in, and no shorter lead-in does.
+3. The count for each color is the number of its threads in one repeat.
+4. Two readers of one stream never disturb each other's position, even inside one design.
+5. If the step budget runs out first, I'm told that the repeat is unknown, and never given a guess.
+6. The machine gives the threads that my calls describe, from a state that never grows.
