@@ -1,0 +1,88 @@
+// Turns a plan into instructions.
+//
+// Each use of a stream gets its own code and registers. That's what keeps two uses in one design
+// from disturbing each other, and it lets each instruction know its successor in advance.
+import ./machine { Address, Instruction, Program, Register }
+import ./plan { Plan }
+
+// The machine would take more memory than `compile` was allowed to use.
+pub data TooLarge { max_bytes: u32 }
+
+TooLarge is Shown {
+  fn text(self) -> Text {
+    "the machine needs more than max_bytes, which is {@max_bytes}"
+  }
+}
+
+const word_bytes = 4
+const instruction_bytes = 24
+
+// A stream whose code is still to be written. It starts at `entry`, and hands its thread to `next`.
+data Job { plan: Frozen<Plan>, entry: Address, next: Address }
+
+// Jobs wait in a list, since recursion would limit how deeply streams can be nested.
+type Compiler {
+  max_bytes: u32,
+  used_bytes: Int = 0,
+  jobs: List<Job> = [],
+  code: List<Instruction?> = [],
+  values: List<u32> = [],
+  words: List<u32> = [],
+}
+
+pub fn compile(plan: Frozen<Plan>, max_bytes: u32) -> Program {
+  var compiler = Compiler { max_bytes }
+  _ = compiler.add_stream(plan, machine.done)  // The first address is `machine.entry`.
+  while compiler.jobs.pop() is some(job) { compiler.write(job) }
+
+  Program {
+    code: compiler.code.map(slot => slot else panic("each job fills the addresses that it holds")),
+    values: take compiler.values,
+    first_words: take compiler.words,
+  }
+}
+
+fn Compiler.write(edit self, job: Job) {
+  Job { plan, entry, next } = job
+  match plan {
+    :cycle(values) => {
+      @charge(values.size * word_bytes)
+      start = u32(@values.size)
+      @values.extend(values)
+      @code[entry] = :cycle(@add_register(start), start, u32(@values.size), next)
+    }
+    :stretch(source, widths) => {
+      left = @add_register(0)
+      held = @add_register(0)
+      hold_thread = @add_stream(source, @add(:store(held, entry)))
+      begin_stripe = @add_stream(widths, @add(:store(left, hold_thread)))
+      @code[entry] = :replay(left, held, next, begin_stripe)
+    }
+  }
+}
+
+// Returns the address that pulls a thread from a new reader of `plan`, and then goes to `next`.
+fn Compiler.add_stream(edit self, plan: Frozen<Plan>, next: Address) -> Address {
+  entry = @add(none)
+  @jobs.push(Job { plan, entry, next })
+  entry
+}
+
+// Adds an instruction, or with none, holds an address for one that's written later.
+fn Compiler.add(edit self, instruction: Instruction?) -> Address {
+  @charge(instruction_bytes)
+  @code.push(instruction)
+  u32(@code.size - 1)
+}
+
+fn Compiler.add_register(edit self, first_value: u32) -> Register {
+  @charge(word_bytes)
+  @words.push(first_value)
+  u32(@words.size - 1)
+}
+
+// Everything is charged before it's allocated. Since the limit is a u32, every position fits one.
+fn Compiler.charge(edit self, bytes: Int) {
+  @used_bytes += bytes
+  if @used_bytes > @max_bytes { fail TooLarge { max_bytes: @max_bytes } }
+}

@@ -1,0 +1,75 @@
+// The instructions, and the readers that run them.
+//
+// To pull a thread, a reader starts at `entry` and runs until it reaches `done`. One value, the
+// thread, is passed from each instruction to the next. Each instruction names its successor, so
+// there are no calls or jumps, and all that lasts between pulls is a fixed list of words.
+
+pub type Color = u32
+pub type Address = u32   // A position in the code.
+pub type Register = u32  // A position in a reader's words.
+
+pub const entry: Address = 0
+pub const done: Address = 0xffff_ffff
+
+pub type Instruction =
+  // Loads the next of `values[start..end]`, going around.
+  | cycle(position: Register, start: u32, end: u32, next: Address)
+  // Stores the thread.
+  | store(to: Register, next: Address)
+  // Loads the held thread and counts down, unless the count is already zero.
+  | replay(left: Register, held: Register, next: Address, at_zero: Address)
+
+pub data Program { code: List<Instruction>, values: List<u32>, first_words: List<u32> }
+
+// A compiled stream. It never changes, and all of its readers share it.
+pub type Machine { program: Frozen<Program> }
+
+// A position in a stream. A copy of a reader goes on from the same place by itself.
+pub type Reader { program: Frozen<Program>, state: State }
+
+type State { words: List<u32> }
+
+pub fn load(take program: Program) -> Machine { Machine { program: Frozen.of(program) } }
+
+// Returns a reader at the stream's first thread.
+pub fn Machine.reader(self) -> Reader {
+  Reader { program: @program, state: State { words: @program.first_words } }
+}
+
+// Pulls one thread.
+pub fn Reader.next(edit self) -> Color {
+  var at = entry, thread: u32 = 0
+  while at != done { at = @state.execute(@program, at, edit thread) }
+  thread
+}
+
+// Pulls the next `count` threads.
+pub fn Reader.read(edit self, count: Size) -> List<Color> {
+  var threads = List<Color>()
+  for _ in 0..count { threads.push(@next()) }
+  threads
+}
+
+// Runs one instruction, and returns the address of the next.
+inline fn State.execute(edit self, program: Program, at: Address, edit thread: u32) -> Address {
+  match program.code[at] {
+    :cycle(position, start, end, next) => {
+      index = @words[position]
+      thread = program.values[index]
+      @write(position, if index + 1 == end { start } else { index + 1 })
+      next
+    }
+    :store(to, next) => {
+      @write(to, thread)
+      next
+    }
+    :replay(left, held, next, at_zero) => {
+      if @words[left] == 0 { return at_zero }
+      @write(left, @words[left] - 1)
+      thread = @words[held]
+      next
+    }
+  }
+}
+
+inline fn State.write(edit self, register: Register, value: u32) { @words[register] = value }

@@ -1,0 +1,42 @@
+import stripes { TooLarge, compile, counts }
+import ./letters { cycle, first, spelled }
+
+expect first(7, cycle("abc")) == "abcabca"
+expect first(12, cycle("abc").stretch(counts([2, 1]))) == "aabccabbcaab"
+expect first(9, cycle("ab").stretch(counts([1, 2]).stretch(counts([2])))) == "abaabbaba"
+
+test "a cycle that couldn't go on forever is refused" {
+  expect stripes.colors([]) fails :empty
+  expect counts([]) fails :empty
+  expect counts([3, 0]) fails :bad_count(0)
+  expect counts([-1]) fails :bad_count(-1)
+}
+
+test "a count may be as large as a u32, and no larger" {
+  expect first(3, cycle("ab").stretch(counts([0xffff_ffff]))) == "aaa"
+  expect counts([1 << 32]) fails :bad_count(0x1_0000_0000)
+}
+
+test "each reader keeps its own place, and so does a copy of one" {
+  machine = compile(cycle("abc").stretch(counts([2])))
+  var ahead = machine.reader(), behind = machine.reader()
+  expect spelled(ahead.read(3)) == "aab"
+  var fork = copy ahead
+  expect spelled(behind.read(2)) == "aa"
+  expect spelled(ahead.read(4)) == "bcca"
+  expect spelled(fork.read(2)) == "bc"
+  expect spelled(behind.read(2)) == "bb"
+}
+
+test "a design that doubles 60 times is refused before it fills the memory" {
+  var widths = counts([1])
+  for _ in 0..60 { widths = widths.stretch(widths) }
+  expect compile(cycle("a").stretch(widths), 10_000) fails TooLarge { max_bytes: 10_000 }
+}
+
+test "streams can be nested 100,000 deep" {
+  one = counts([1])
+  var stream = cycle("ab")
+  for _ in 0..100_000 { stream = stream.stretch(one) }
+  expect first(3, stream) == "aba"
+}
