@@ -1,0 +1,31 @@
+// A slow, plain account of what each call means. It works on whole lists, and shares no code with
+// the package.
+
+pub type Design = cycle(values: List<Int>) | stretch(source: Design, widths: Design)
+
+// Returns a design's first n values.
+pub fn first(design: Design, n: Int) -> List<Int> {
+  var out = List<Int>()
+  match design {
+    :cycle(values) => while out.size < n { out.extend(values) }
+    :stretch(source, widths) => {
+      threads = first(source, n)
+      for i, width in enough(widths, n) { out.grow_by(width, threads[i]) }
+    }
+  }
+
+  out.truncate(n)
+  out
+}
+
+// Returns the fewest counts that add up to at least `total`.
+fn enough(lengths: Design, total: Int) -> List<Int> {
+  var out = List<Int>(), sum = 0
+  for length in first(lengths, total) {
+    if sum >= total { break }
+    out.push(length)
+    sum += length
+  }
+
+  out
+}

@@ -1,0 +1,38 @@
+// Makes random designs twice over, with the package's calls and for the model.
+import random
+import stripes { Color, Count, Stream }
+import ./model { Design }
+
+pub data Sample<T> { stream: Stream<T>, design: Design }
+
+// Each new stream is made from earlier ones, so many are used more than once in a design.
+pub fn sample(seed: u64, layers: Int) -> Sample<Color> {
+  var rng = random.new(seed)
+  var colors = List<Sample<Color>>(), counts = List<Sample<Count>>()
+  for _ in 0..2 {
+    hues = numbers(edit rng, lowest: 0)
+    colors.push(Sample { stream: stripes.colors(hues.map(hue => u32(hue))), design: :cycle(hues) })
+    widths = numbers(edit rng, lowest: 1)
+    counts.push(Sample { stream: stripes.counts(widths), design: :cycle(widths) })
+  }
+
+  for _ in 0..layers {
+    if rng.below(2) == 0 { counts.push(combine(edit rng, counts, counts)) }
+    colors.push(combine(edit rng, colors, counts))
+  }
+
+  colors[colors.size - 1]
+}
+
+// With only three values, streams often repeat sooner than their states do.
+fn numbers(edit rng: random.Rng, lowest: Int) -> List<Int> {
+  var values = List<Int>()
+  for _ in 0..=rng.below(4) { values.push(lowest + rng.below(3)) }
+  values
+}
+
+fn combine<T>(edit rng: random.Rng, earlier: [Sample<T>], counts: [Sample<Count>]) -> Sample<T> {
+  a = earlier[earlier.size - 1]
+  m = counts[rng.below(counts.size)]
+  Sample { stream: a.stream.stretch(m.stream), design: :stretch(a.design, m.design) }
+}
