@@ -1,0 +1,43 @@
+fn reduced(letters: Str, loop_start: Size) -> Text {
+  repeat = shortest(letters.bytes.map(letter => u32(letter)), loop_start)
+  "{spelled(repeat.lead_in)}({spelled(repeat.threads)})"
+}
+
+fn spelled(colors: [Color]) -> Text { colors.map(color => u8(color)).utf8_lossy() }
+
+expect reduced("a", 0) == "(a)"
+expect reduced("ababab", 0) == "(ab)"
+expect reduced("ababa", 0) == "(ababa)"
+expect reduced("xbabab", 2) == "x(ba)"
+expect reduced("cabcabc", 4) == "(cab)"
+
+// Tries every repeat and every lead-in, shortest first, against three times around the loop.
+fn by_trial(threads: [Color], loop_start: Size) -> (Int, Int) {
+  stream = threads + threads[loop_start..] + threads[loop_start..]
+  for period in 1..=threads.size {
+    for start in 0..=loop_start {
+      if stream[start..stream.size - period] == stream[start + period..] { return (start, period) }
+    }
+  }
+
+  panic("the loop itself is a repeat")
+}
+
+test "every stream of two colors and up to 12 threads is reduced as far as it can be" {
+  for size in 1..=12 {
+    for bits in 0..1 << size {
+      threads = List.filled_by(size, at => u32((bits >> at) & 1))
+      for loop_start in 0..size {
+        repeat = shortest(threads, loop_start)
+        expect (repeat.lead_in.size, repeat.threads.size) == by_trial(threads, loop_start)
+        expect List.filled_by(size, at => repeat.thread_at(at)) == threads
+      }
+    }
+  }
+}
+
+test "one odd thread makes the whole cycle the repeat, though its size has 240 divisors" {
+  var threads = List.filled(720_720, u32(0))
+  threads[each(0, 360_360, 720_719)] = 1
+  expect shortest(threads, 0).threads.size == 720_720
+}
