@@ -50,6 +50,22 @@ pub fn Reader.read(edit self, count: Size) -> List<Color> {
   threads
 }
 
+// Passes over one thread, and pays a step for each instruction. If the steps run out, it returns
+// false partway through a pull, and the reader mustn't be used again.
+internal fn Reader.skip_within(edit self, edit steps_left: Int) -> Bool {
+  var at = entry, thread: u32 = 0
+  while at != done {
+    if steps_left <= 0 { return false }
+    steps_left -= 1
+    at = @state.execute(@program, at, edit thread)
+  }
+
+  true
+}
+
+// If two readers of one machine have the same state, they'll give the same threads from now on.
+internal fn Reader.has_state_of(self, other: Reader) -> Bool { @state == other.state }
+
 // Runs one instruction, and returns the address of the next.
 inline fn State.execute(edit self, program: Program, at: Address, edit thread: u32) -> Address {
   match program.code[at] {

@@ -1,17 +1,22 @@
 // Endless streams of colored threads, and a machine that finds where they begin to repeat.
 //
-// Build a stream from `colors` and `counts`, and `compile` it. The machine then gives out readers.
+// Build a stream from `colors` and `counts`, and `compile` it. Then read threads from the machine,
+// or pass it to `find_repeat`.
 
 pub module
 
 import ./compiler
 import ./machine
 import ./plan { Plan }
+import ./repeat
+import ./search
 
 // A thread's color is any u32 that you choose, such as 0xRRGGBB or a yarn's number.
 pub type Color = machine.Color
 pub type Machine = machine.Machine
 pub type Reader = machine.Reader
+pub type Outcome = search.Outcome
+pub type Repeat = repeat.Repeat
 pub type TooLarge = compiler.TooLarge
 
 // A width, or the length of a piece. It's never 0, so every stream always has a next thread.
@@ -56,4 +61,13 @@ pub fn Stream.stretch(self, widths: Stream<Count>) -> Stream<T> {
 pub fn compile(stream: Stream<Color>, max_bytes: u32 = default_max_bytes) -> Machine
     fails TooLarge {
   machine.load(compiler.compile(stream.plan, max_bytes))
+}
+
+// Finds a stream's shortest repeat, and the shortest lead-in before it. The search runs at most
+// `max_steps` instructions, in fixed memory. If it succeeds, reading out the answer takes up to
+// twice as many again.
+pub fn find_repeat(machine: Machine, max_steps: Int) -> Outcome {
+  require max_steps >= 0
+
+  search.find_repeat(machine, max_steps)
 }

@@ -1,4 +1,4 @@
-import stripes { compile }
+import stripes { compile, find_repeat }
 import ./model
 import ./samples { sample }
 
@@ -34,5 +34,35 @@ test "readers that take turns each see the whole stream" (
       expect readers[which].next() == expected[positions[which]]
       positions[which] += 1
     }
+  }
+}
+
+test "the reported repeat is the model's stream, and nothing shorter is" {
+  var compared = 0
+  for seed in 0..1000 {
+    made = sample(u64(seed), seed % 4)
+    :found(repeat) = find_repeat(compile(made.stream), 20_000) else continue
+    start = repeat.lead_in.size
+    period = repeat.threads.size
+    stream = model.first(made.design, start + 3 * period + 50)
+    expect List.filled_by(stream.size, at => Int(repeat.thread_at(at))) == stream
+    expect not any shorter in 1..period { model.repeats(stream, start, shorter) }
+    expect start == 0 or not model.repeats(stream, start - 1, period)
+    compared += 1
+  }
+
+  expect compared > 800
+}
+
+test "a budget changes whether there's an answer, but never the answer" (
+  seed: u64,
+  layers: Layers,
+  max_steps: u16,
+  extra: u16,
+) {
+  machine = compile(sample(seed, layers).stream)
+  if find_repeat(machine, max_steps) is :found(repeat) {
+    :found(again) = find_repeat(machine, Int(max_steps) + extra) else panic("the repeat was lost")
+    expect again.lead_in == repeat.lead_in and again.threads == repeat.threads
   }
 }

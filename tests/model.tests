@@ -18,6 +18,11 @@ pub fn first(design: Design, n: Int) -> List<Int> {
   out
 }
 
+// Whether every value from `start` on is the same as the one `period` places after it.
+pub fn repeats(values: [Int], start: Int, period: Int) -> Bool {
+  values[start..values.size - period] == values[start + period..]
+}
+
 // Returns the fewest counts that add up to at least `total`.
 fn enough(lengths: Design, total: Int) -> List<Int> {
   var out = List<Int>(), sum = 0

@@ -1,0 +1,31 @@
+import stripes { compile, counts, find_repeat }
+import ./letters { cycle, repeat_of, spelled }
+
+expect repeat_of(cycle("a")) == "(a)"
+expect repeat_of(cycle("abc").stretch(counts([2, 1]))) == "(aabccabbc)"
+
+test "the repeat is what can be seen, however long the state takes to come around" {
+  expect repeat_of(cycle("ababab")) == "(ab)"
+  expect repeat_of(cycle("a").stretch(counts([7, 11, 13]))) == "(a)"
+  expect repeat_of(cycle("aab").stretch(counts([1, 2, 3, 2, 1, 3]))) == "(aaabbb)"
+}
+
+test "the budget is exact" {
+  // A plain cycle takes a step for each thread. The hare runs 1 and 2 threads, and then all 3.
+  expect repeat_of(cycle("abc"), 6) == "(abc)"
+  expect repeat_of(cycle("abc"), each(0..6)) == "unknown"
+}
+
+test "a long solid stripe isn't taken for the repeat" {
+  expect repeat_of(cycle("ab").stretch(counts([4_000_000_000])), 100_000) == "unknown"
+}
+
+test "the largest budget is allowed" { expect repeat_of(cycle("ab"), Int.max_value()) == "(ab)" }
+
+test "a search doesn't move a reader, whether or not it finds the repeat" {
+  machine = compile(cycle("abc").stretch(counts([2])))
+  var reader = machine.reader()
+  expect spelled(reader.read(3)) == "aab"
+  _ = find_repeat(machine, each(4, 1000))
+  expect spelled(reader.read(4)) == "bcca"
+}
