@@ -49,7 +49,8 @@ fn Compiler.write(edit self, job: Job) {
       @charge(values.size * word_bytes)
       start = u32(@values.size)
       @values.extend(values)
-      @code[entry] = :cycle(@add_register(start), start, u32(@values.size), next)
+      end = u32(@values.size)
+      @code[entry] = :cycle(@add_rotor(end), start, end, next)
     }
     :stretch(source, widths) => {
       left = @add_register(0)
@@ -57,6 +58,19 @@ fn Compiler.write(edit self, job: Job) {
       hold_thread = @add_stream(source, @add(:store(held, entry)))
       begin_stripe = @add_stream(widths, @add(:store(left, hold_thread)))
       @code[entry] = :replay(left, held, next, begin_stripe)
+    }
+    :interleave(sources, piece_lengths) => {
+      start = u32(@code.size)
+      for source in sources { _ = @add_stream(source, next) }
+      end = u32(@code.size)
+      turn = @add_rotor(end)
+      if piece_lengths is some(lengths) {
+        left = @add_register(0)
+        begin_piece = @add_stream(lengths, @add(:begin_turn(turn, start, end, left, entry)))
+        @code[entry] = :count_down(left, @add(:continue_turn(turn)), begin_piece)
+      } else {
+        @code[entry] = :take_turn(turn, start, end)
+      }
     }
   }
 }
@@ -80,6 +94,10 @@ fn Compiler.add_register(edit self, first_value: u32) -> Register {
   @words.push(first_value)
   u32(@words.size - 1)
 }
+
+// Adds a register that goes around the numbers before `end`. It starts on the last of them, so that
+// its first move is to the first.
+fn Compiler.add_rotor(edit self, end: u32) -> Register { @add_register(end - 1) }
 
 // Everything is charged before it's allocated. Since the limit is a u32, every position fits one.
 fn Compiler.charge(edit self, bytes: Int) {

@@ -18,6 +18,14 @@ pub type Instruction =
   | store(to: Register, next: Address)
   // Loads the held thread and counts down, unless the count is already zero.
   | replay(left: Register, held: Register, next: Address, at_zero: Address)
+  // Counts down, unless the count is already zero.
+  | count_down(left: Register, next: Address, at_zero: Address)
+  // Goes to the next of the addresses in `start..end`, going around.
+  | take_turn(turn: Register, start: Address, end: Address)
+  // Moves `turn` on in the same way, and stores the thread as the length of that turn.
+  | begin_turn(turn: Register, start: u32, end: u32, left: Register, next: Address)
+  // Goes to the address that's in `turn`.
+  | continue_turn(turn: Register)
 
 pub data Program { code: List<Instruction>, values: List<u32>, first_words: List<u32> }
 
@@ -70,9 +78,7 @@ internal fn Reader.has_state_of(self, other: Reader) -> Bool { @state == other.s
 inline fn State.execute(edit self, program: Program, at: Address, edit thread: u32) -> Address {
   match program.code[at] {
     :cycle(position, start, end, next) => {
-      index = @words[position]
-      thread = program.values[index]
-      @write(position, if index + 1 == end { start } else { index + 1 })
+      thread = program.values[@rotate(position, start, end)]
       next
     }
     :store(to, next) => {
@@ -85,7 +91,27 @@ inline fn State.execute(edit self, program: Program, at: Address, edit thread: u
       thread = @words[held]
       next
     }
+    :count_down(left, next, at_zero) => {
+      if @words[left] == 0 { return at_zero }
+      @write(left, @words[left] - 1)
+      next
+    }
+    :take_turn(turn, start, end) => @rotate(turn, start, end)
+    :begin_turn(turn, start, end, left, next) => {
+      _ = @rotate(turn, start, end)
+      @write(left, thread)
+      next
+    }
+    :continue_turn(turn) => @words[turn]
   }
+}
+
+// Moves a register to the next number in `start..end`, going around, and returns that number.
+inline fn State.rotate(edit self, register: Register, start: u32, end: u32) -> u32 {
+  following = @words[register] + 1
+  value = if following == end { start } else { following }
+  @write(register, value)
+  value
 }
 
 inline fn State.write(edit self, register: Register, value: u32) { @words[register] = value }

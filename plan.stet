@@ -1,4 +1,7 @@
 // A stream as its calls describe it, before it's compiled. Colors and counts are both plain numbers
 // here. Parts are shared and never change, so a plan holds no position, and is cheap to reuse.
 
-pub type Plan = cycle(values: List<u32>) | stretch(source: Frozen<Plan>, widths: Frozen<Plan>)
+pub type Plan =
+  | cycle(values: List<u32>)
+  | stretch(source: Frozen<Plan>, widths: Frozen<Plan>)
+  | interleave(sources: List<Frozen<Plan>>, lengths: Frozen<Plan>?)

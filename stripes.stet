@@ -57,6 +57,14 @@ pub fn Stream.stretch(self, widths: Stream<Count>) -> Stream<T> {
   Stream { plan: Frozen.of(:stretch(@plan, widths.plan)) }
 }
 
+// Takes a thread from each stream in turn, or a piece if `lengths` is given. `abc` and `xy` give
+// `axbycx`, and with lengths 2 1 they give `abxcay`. A stream waits in place for its next turn.
+pub fn interleave<T>(streams: [Stream<T>], lengths: Stream<Count>? = none) -> Stream<T>
+    fails BadStream {
+  if streams.is_empty() { fail :empty }
+  Stream { plan: Frozen.of(:interleave(streams.map(stream => stream.plan), lengths?.plan)) }
+}
+
 // Compiles a stream. `max_bytes` limits its code, its cycles and one reader's state together.
 pub fn compile(stream: Stream<Color>, max_bytes: u32 = default_max_bytes) -> Machine
     fails TooLarge {

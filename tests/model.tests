@@ -1,7 +1,10 @@
 // A slow, plain account of what each call means. It works on whole lists, and shares no code with
 // the package.
 
-pub type Design = cycle(values: List<Int>) | stretch(source: Design, widths: Design)
+pub type Design =
+  | cycle(values: List<Int>)
+  | stretch(source: Design, widths: Design)
+  | interleave(sources: List<Design>, lengths: Design)
 
 // Returns a design's first n values.
 pub fn first(design: Design, n: Int) -> List<Int> {
@@ -11,6 +14,15 @@ pub fn first(design: Design, n: Int) -> List<Int> {
     :stretch(source, widths) => {
       threads = first(source, n)
       for i, width in enough(widths, n) { out.grow_by(width, threads[i]) }
+    }
+    :interleave(sources, lengths) => {
+      turns = enough(lengths, n)
+      var waiting = sources.map(source => first(source, turns.sum()))
+      for i, length in turns {
+        edit threads = waiting[i % sources.size]
+        out.extend(threads[..length])
+        threads.remove_range(0, length)
+      }
     }
   }
 

@@ -33,6 +33,17 @@ fn numbers(edit rng: random.Rng, lowest: Int) -> List<Int> {
 
 fn combine<T>(edit rng: random.Rng, earlier: [Sample<T>], counts: [Sample<Count>]) -> Sample<T> {
   a = earlier[earlier.size - 1]
+  b = earlier[rng.below(earlier.size)]
   m = counts[rng.below(counts.size)]
-  Sample { stream: a.stream.stretch(m.stream), design: :stretch(a.design, m.design) }
+  match rng.below(3) {
+    0 => Sample { stream: a.stream.stretch(m.stream), design: :stretch(a.design, m.design) }
+    1 => Sample {
+      stream: stripes.interleave([a.stream, b.stream]),
+      design: :interleave([a.design, b.design], :cycle([1])),
+    }
+    else => Sample {
+      stream: stripes.interleave([b.stream, a.stream, b.stream], m.stream),
+      design: :interleave([b.design, a.design, b.design], m.design),
+    }
+  }
 }

@@ -1,13 +1,17 @@
-import stripes { TooLarge, compile, counts }
+import stripes { TooLarge, compile, counts, interleave }
 import ./letters { cycle, first, spelled }
 
 expect first(7, cycle("abc")) == "abcabca"
 expect first(12, cycle("abc").stretch(counts([2, 1]))) == "aabccabbcaab"
 expect first(9, cycle("ab").stretch(counts([1, 2]).stretch(counts([2])))) == "abaabbaba"
+expect first(6, interleave([cycle("abc"), cycle("xy")])) == "axbycx"
+expect first(6, interleave([cycle("abc"), cycle("xy")], counts([2, 1]))) == "abxcay"
+expect first(4, interleave([cycle("abc")], counts([2, 1]))) == "abca"
 
 test "a cycle that couldn't go on forever is refused" {
   expect stripes.colors([]) fails :empty
   expect counts([]) fails :empty
+  expect interleave<stripes.Color>([]) fails :empty
   expect counts([3, 0]) fails :bad_count(0)
   expect counts([-1]) fails :bad_count(-1)
 }
@@ -26,6 +30,11 @@ test "each reader keeps its own place, and so does a copy of one" {
   expect spelled(ahead.read(4)) == "bcca"
   expect spelled(fork.read(2)) == "bc"
   expect spelled(behind.read(2)) == "bb"
+}
+
+test "two uses of a stream in one design each start from its beginning" {
+  shared = cycle("abc")
+  expect first(9, interleave([shared, shared], counts([2, 1]))) == "abacabbcc"
 }
 
 test "a design that doubles 60 times is refused before it fills the memory" {
