@@ -72,6 +72,17 @@ fn Compiler.write(edit self, job: Job) {
         @code[entry] = :take_turn(turn, start, end)
       }
     }
+    :select(source, lengths) => {
+      left = @add_register(0)
+      turn = @add_rotor(2)
+      pull = @add_stream(source, @add(:sift(turn, next, entry)))
+      begin_piece = @add_stream(lengths, @add(:begin_turn(turn, 0, 2, left, entry)))
+      @code[entry] = :count_down(left, pull, begin_piece)
+    }
+    :switch(first, count, rest) => {
+      left = @add_register(count)
+      @code[entry] = :count_down(left, @add_stream(first, next), @add_stream(rest, next))
+    }
   }
 }
 

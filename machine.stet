@@ -26,6 +26,8 @@ pub type Instruction =
   | begin_turn(turn: Register, start: u32, end: u32, left: Register, next: Address)
   // Goes to the address that's in `turn`.
   | continue_turn(turn: Register)
+  // Passes the thread on if `turn` is 0, and otherwise goes back for another.
+  | sift(turn: Register, next: Address, again: Address)
 
 pub data Program { code: List<Instruction>, values: List<u32>, first_words: List<u32> }
 
@@ -103,6 +105,7 @@ inline fn State.execute(edit self, program: Program, at: Address, edit thread: u
       next
     }
     :continue_turn(turn) => @words[turn]
+    :sift(turn, next, again) => if @words[turn] == 0 { next } else { again }
   }
 }
 

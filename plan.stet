@@ -5,3 +5,6 @@ pub type Plan =
   | cycle(values: List<u32>)
   | stretch(source: Frozen<Plan>, widths: Frozen<Plan>)
   | interleave(sources: List<Frozen<Plan>>, lengths: Frozen<Plan>?)
+  // The first piece is kept, the second is dropped, and so on.
+  | select(source: Frozen<Plan>, lengths: Frozen<Plan>)
+  | switch(first: Frozen<Plan>, count: u32, rest: Frozen<Plan>)

@@ -65,6 +65,17 @@ pub fn interleave<T>(streams: [Stream<T>], lengths: Stream<Count>? = none) -> St
   Stream { plan: Frozen.of(:interleave(streams.map(stream => stream.plan), lengths?.plan)) }
 }
 
+// Keeps a piece, drops a piece, and so on. Keeping 2 and dropping 1, `abcd` becomes `abdacdbc`.
+pub fn Stream.select(self, keep: Stream<Count>, drop: Stream<Count>) -> Stream<T> {
+  lengths: Plan = :interleave([keep.plan, drop.plan], none)
+  Stream { plan: Frozen.of(:select(@plan, Frozen.of(lengths))) }
+}
+
+// Gives `count` threads of this stream, as a border, and then `rest` from its beginning.
+pub fn Stream.switch_after(self, count: u32, rest: Stream<T>) -> Stream<T> {
+  Stream { plan: Frozen.of(:switch(@plan, count, rest.plan)) }
+}
+
 // Compiles a stream. `max_bytes` limits its code, its cycles and one reader's state together.
 pub fn compile(stream: Stream<Color>, max_bytes: u32 = default_max_bytes) -> Machine
     fails TooLarge {

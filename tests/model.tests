@@ -5,6 +5,8 @@ pub type Design =
   | cycle(values: List<Int>)
   | stretch(source: Design, widths: Design)
   | interleave(sources: List<Design>, lengths: Design)
+  | select(source: Design, keep: Design, drop: Design)
+  | switch(border: Design, count: Int, rest: Design)
 
 // Returns a design's first n values.
 pub fn first(design: Design, n: Int) -> List<Int> {
@@ -24,6 +26,17 @@ pub fn first(design: Design, n: Int) -> List<Int> {
         threads.remove_range(0, length)
       }
     }
+    :select(source, keep, drop) => {
+      kept = enough(keep, n)
+      dropped = first(drop, kept.size)
+      threads = first(source, kept.sum() + dropped.sum())
+      var at = 0
+      for i, length in kept {
+        out.extend(threads[at..at + length])
+        at += length + dropped[i]
+      }
+    }
+    :switch(border, count, rest) => out = first(border, count) + first(rest, n)
   }
 
   out.truncate(n)

@@ -10,6 +10,23 @@ test "the repeat is what can be seen, however long the state takes to come aroun
   expect repeat_of(cycle("aab").stretch(counts([1, 2, 3, 2, 1, 3]))) == "(aaabbb)"
 }
 
+test "the lead-in ends where the colors begin to repeat, and not where the border does" {
+  expect repeat_of(cycle("x").switch_after(2, cycle("abc"))) == "xx(abc)"
+  expect repeat_of(cycle("xbc").switch_after(3, cycle("abc"))) == "x(bca)"
+  expect repeat_of(cycle("abc").switch_after(300, cycle("abc"))) == "(abc)"
+}
+
+test "a border that seems to repeat isn't taken for the repeat" {
+  stream = cycle("ab").switch_after(1000, cycle("c"))
+  expect repeat_of(stream) == "ab".repeat(500) + "(c)"
+  expect repeat_of(stream, 1000) == "unknown"
+}
+
+test "the budget stops the search in the middle of one slow thread" {
+  huge = counts([4_000_000_000])
+  expect repeat_of(cycle("ab").select(counts([1]), huge).select(counts([1]), huge)) == "unknown"
+}
+
 test "the budget is exact" {
   // A plain cycle takes a step for each thread. The hare runs 1 and 2 threads, and then all 3.
   expect repeat_of(cycle("abc"), 6) == "(abc)"

@@ -35,11 +35,21 @@ fn combine<T>(edit rng: random.Rng, earlier: [Sample<T>], counts: [Sample<Count>
   a = earlier[earlier.size - 1]
   b = earlier[rng.below(earlier.size)]
   m = counts[rng.below(counts.size)]
-  match rng.below(3) {
+  n = counts[rng.below(counts.size)]
+  border = rng.below(8)
+  match rng.below(5) {
     0 => Sample { stream: a.stream.stretch(m.stream), design: :stretch(a.design, m.design) }
     1 => Sample {
       stream: stripes.interleave([a.stream, b.stream]),
       design: :interleave([a.design, b.design], :cycle([1])),
+    }
+    2 => Sample {
+      stream: a.stream.select(m.stream, n.stream),
+      design: :select(a.design, m.design, n.design),
+    }
+    3 => Sample {
+      stream: b.stream.switch_after(u32(border), a.stream),
+      design: :switch(b.design, border, a.design),
     }
     else => Sample {
       stream: stripes.interleave([b.stream, a.stream, b.stream], m.stream),

@@ -7,6 +7,9 @@ expect first(9, cycle("ab").stretch(counts([1, 2]).stretch(counts([2])))) == "ab
 expect first(6, interleave([cycle("abc"), cycle("xy")])) == "axbycx"
 expect first(6, interleave([cycle("abc"), cycle("xy")], counts([2, 1]))) == "abxcay"
 expect first(4, interleave([cycle("abc")], counts([2, 1]))) == "abca"
+expect first(8, cycle("abcd").select(counts([2]), counts([1]))) == "abdacdbc"
+expect first(7, cycle("xy").switch_after(3, cycle("abc"))) == "xyxabca"
+expect first(3, cycle("xy").switch_after(0, cycle("abc"))) == "abc"
 
 test "a cycle that couldn't go on forever is refused" {
   expect stripes.colors([]) fails :empty
