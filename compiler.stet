@@ -83,6 +83,22 @@ fn Compiler.write(edit self, job: Job) {
       left = @add_register(count)
       @code[entry] = :count_down(left, @add_stream(first, next), @add_stream(rest, next))
     }
+    // The whole piece is pushed before any of it is given out.
+    :reverse(source, lengths, longest) => {
+      left = @add_register(0)
+      stack = @add_stack(longest)
+      fill = @add(none)
+      @code[fill] = :count_down(left, @add_stream(source, @add(:push(stack, fill))), entry)
+      @code[entry] = :pop(stack, next, @add_stream(lengths, @add(:store(left, fill))))
+    }
+    // Each thread is given out as it's pushed, and again as it's popped.
+    :mirror(source, lengths, longest) => {
+      left = @add_register(0)
+      stack = @add_stack(longest)
+      forward = @add_stream(source, @add(:push(stack, next)))
+      begin_piece = @add_stream(lengths, @add(:store(left, entry)))
+      @code[entry] = :count_down(left, forward, @add(:pop(stack, next, begin_piece)))
+    }
   }
 }
 
@@ -109,6 +125,13 @@ fn Compiler.add_register(edit self, first_value: u32) -> Register {
 // Adds a register that goes around the numbers before `end`. It starts on the last of them, so that
 // its first move is to the first.
 fn Compiler.add_rotor(edit self, end: u32) -> Register { @add_register(end - 1) }
+
+fn Compiler.add_stack(edit self, capacity: u32) -> Register {
+  stack = @add_register(0)
+  @charge(Int(capacity) * word_bytes)
+  @words.grow_by(capacity, 0)
+  stack
+}
 
 // Everything is charged before it's allocated. Since the limit is a u32, every position fits one.
 fn Compiler.charge(edit self, bytes: Int) {

@@ -28,6 +28,9 @@ pub type Instruction =
   | continue_turn(turn: Register)
   // Passes the thread on if `turn` is 0, and otherwise goes back for another.
   | sift(turn: Register, next: Address, again: Address)
+  // A stack is a register that holds its depth, and then a register for each thread.
+  | push(stack: Register, next: Address)
+  | pop(stack: Register, next: Address, when_empty: Address)
 
 pub data Program { code: List<Instruction>, values: List<u32>, first_words: List<u32> }
 
@@ -106,6 +109,19 @@ inline fn State.execute(edit self, program: Program, at: Address, edit thread: u
     }
     :continue_turn(turn) => @words[turn]
     :sift(turn, next, again) => if @words[turn] == 0 { next } else { again }
+    :push(stack, next) => {
+      depth = @words[stack] + 1
+      @write(stack, depth)
+      @write(stack + depth, thread)
+      next
+    }
+    :pop(stack, next, when_empty) => {
+      depth = @words[stack]
+      if depth == 0 { return when_empty }
+      thread = @words[stack + depth]
+      @write(stack, depth - 1)
+      next
+    }
   }
 }
 

@@ -8,3 +8,6 @@ pub type Plan =
   // The first piece is kept, the second is dropped, and so on.
   | select(source: Frozen<Plan>, lengths: Frozen<Plan>)
   | switch(first: Frozen<Plan>, count: u32, rest: Frozen<Plan>)
+  // No length is more than `longest`.
+  | reverse(source: Frozen<Plan>, lengths: Frozen<Plan>, longest: u32)
+  | mirror(source: Frozen<Plan>, lengths: Frozen<Plan>, longest: u32)

@@ -24,7 +24,10 @@ pub type Count = distinct u32 where it >= 1
 
 // Describes an endless stream of Colors or Counts. It has no position, so use it as often as you
 // like: each use starts from the beginning.
-pub type Stream<T> { plan: Frozen<Plan> }
+pub type Stream<T> {
+  plan: Frozen<Plan>,
+  largest: u32,  // No value is larger. It says how much room a reversed piece can need.
+}
 
 pub type BadStream = empty | bad_count(Int)
 
@@ -40,40 +43,53 @@ BadStream is Shown {
 pub const default_max_bytes: u32 = 64 << 20
 
 // Goes around these colors forever, one thread of each.
-pub fn colors(cycle: [Color]) -> Stream<Color> fails BadStream {
-  if cycle.is_empty() { fail :empty }
-  Stream { plan: Frozen.of(:cycle(cycle)) }
-}
+pub fn colors(cycle: [Color]) -> Stream<Color> fails BadStream { cycle_of(cycle) }
 
 // Goes around these counts forever.
 pub fn counts(cycle: [Int]) -> Stream<Count> fails BadStream {
-  if cycle.is_empty() { fail :empty }
-  values = cycle.map(count => u32(Count.of(count) else fail BadStream.bad_count(count)))
-  Stream { plan: Frozen.of(:cycle(values)) }
+  cycle_of(cycle.map(count => u32(Count.of(count) else fail BadStream.bad_count(count))))
+}
+
+fn cycle_of<T>(take values: List<u32>) -> Stream<T> {
+  largest = values.max() else fail BadStream.empty
+  Stream { plan: Frozen.of(:cycle(values)), largest }
 }
 
 // Widens each thread into a stripe. With widths 2 1, `abc` becomes `aabccabbc`.
 pub fn Stream.stretch(self, widths: Stream<Count>) -> Stream<T> {
-  Stream { plan: Frozen.of(:stretch(@plan, widths.plan)) }
+  Stream { plan: Frozen.of(:stretch(@plan, widths.plan)), largest: @largest }
 }
 
 // Takes a thread from each stream in turn, or a piece if `lengths` is given. `abc` and `xy` give
 // `axbycx`, and with lengths 2 1 they give `abxcay`. A stream waits in place for its next turn.
 pub fn interleave<T>(streams: [Stream<T>], lengths: Stream<Count>? = none) -> Stream<T>
     fails BadStream {
-  if streams.is_empty() { fail :empty }
-  Stream { plan: Frozen.of(:interleave(streams.map(stream => stream.plan), lengths?.plan)) }
+  largest = streams.map(stream => stream.largest).max() else fail :empty
+  Stream {
+    plan: Frozen.of(:interleave(streams.map(stream => stream.plan), lengths?.plan)),
+    largest,
+  }
 }
 
 // Keeps a piece, drops a piece, and so on. Keeping 2 and dropping 1, `abcd` becomes `abdacdbc`.
 pub fn Stream.select(self, keep: Stream<Count>, drop: Stream<Count>) -> Stream<T> {
   lengths: Plan = :interleave([keep.plan, drop.plan], none)
-  Stream { plan: Frozen.of(:select(@plan, Frozen.of(lengths))) }
+  Stream { plan: Frozen.of(:select(@plan, Frozen.of(lengths))), largest: @largest }
 }
 
 // Gives `count` threads of this stream, as a border, and then `rest` from its beginning.
 pub fn Stream.switch_after(self, count: u32, rest: Stream<T>) -> Stream<T> {
-  Stream { plan: Frozen.of(:switch(@plan, count, rest.plan)) }
+  Stream { plan: Frozen.of(:switch(@plan, count, rest.plan)), largest: max(@largest, rest.largest) }
+}
+
+// Cuts the stream into pieces, and reverses each. With lengths 3, `abcd` becomes `cbabad`.
+pub fn Stream.reverse(self, lengths: Stream<Count>) -> Stream<T> {
+  Stream { plan: Frozen.of(:reverse(@plan, lengths.plan, lengths.largest)), largest: @largest }
+}
+
+// Follows each piece with its reflection. With lengths 3, `abcd` becomes `abccbadabbad`.
+pub fn Stream.mirror(self, lengths: Stream<Count>) -> Stream<T> {
+  Stream { plan: Frozen.of(:mirror(@plan, lengths.plan, lengths.largest)), largest: @largest }
 }
 
 // Compiles a stream. `max_bytes` limits its code, its cycles and one reader's state together.

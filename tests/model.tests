@@ -7,6 +7,8 @@ pub type Design =
   | interleave(sources: List<Design>, lengths: Design)
   | select(source: Design, keep: Design, drop: Design)
   | switch(border: Design, count: Int, rest: Design)
+  | reverse(source: Design, lengths: Design)
+  | mirror(source: Design, lengths: Design)
 
 // Returns a design's first n values.
 pub fn first(design: Design, n: Int) -> List<Int> {
@@ -37,6 +39,10 @@ pub fn first(design: Design, n: Int) -> List<Int> {
       }
     }
     :switch(border, count, rest) => out = first(border, count) + first(rest, n)
+    :reverse(source, lengths) =>
+      out = pieces(source, lengths, n).flat_map(piece => piece.reversed())
+    :mirror(source, lengths) =>
+      out = pieces(source, lengths, n).flat_map(piece => piece + piece.reversed())
   }
 
   out.truncate(n)
@@ -46,6 +52,19 @@ pub fn first(design: Design, n: Int) -> List<Int> {
 // Whether every value from `start` on is the same as the one `period` places after it.
 pub fn repeats(values: [Int], start: Int, period: Int) -> Bool {
   values[start..values.size - period] == values[start + period..]
+}
+
+// Cuts at least `total` values from the start of a design into pieces.
+fn pieces(source: Design, lengths: Design, total: Int) -> List<List<Int>> {
+  sizes = enough(lengths, total)
+  threads = first(source, sizes.sum())
+  var out = List<List<Int>>(), at = 0
+  for size in sizes {
+    out.push(threads[at..at + size])
+    at += size
+  }
+
+  out
 }
 
 // Returns the fewest counts that add up to at least `total`.

@@ -37,7 +37,7 @@ fn combine<T>(edit rng: random.Rng, earlier: [Sample<T>], counts: [Sample<Count>
   m = counts[rng.below(counts.size)]
   n = counts[rng.below(counts.size)]
   border = rng.below(8)
-  match rng.below(5) {
+  match rng.below(7) {
     0 => Sample { stream: a.stream.stretch(m.stream), design: :stretch(a.design, m.design) }
     1 => Sample {
       stream: stripes.interleave([a.stream, b.stream]),
@@ -51,6 +51,8 @@ fn combine<T>(edit rng: random.Rng, earlier: [Sample<T>], counts: [Sample<Count>
       stream: b.stream.switch_after(u32(border), a.stream),
       design: :switch(b.design, border, a.design),
     }
+    4 => Sample { stream: a.stream.reverse(m.stream), design: :reverse(a.design, m.design) }
+    5 => Sample { stream: a.stream.mirror(m.stream), design: :mirror(a.design, m.design) }
     else => Sample {
       stream: stripes.interleave([b.stream, a.stream, b.stream], m.stream),
       design: :interleave([b.design, a.design, b.design], m.design),

@@ -10,6 +10,9 @@ expect first(4, interleave([cycle("abc")], counts([2, 1]))) == "abca"
 expect first(8, cycle("abcd").select(counts([2]), counts([1]))) == "abdacdbc"
 expect first(7, cycle("xy").switch_after(3, cycle("abc"))) == "xyxabca"
 expect first(3, cycle("xy").switch_after(0, cycle("abc"))) == "abc"
+expect first(6, cycle("abcd").reverse(counts([3]))) == "cbabad"
+expect first(12, cycle("abcd").mirror(counts([3]))) == "abccbadabbad"
+expect first(9, cycle("abc").reverse(counts([2, 3])).reverse(counts([2, 3]))) == "abcabcabc"
 
 test "a cycle that couldn't go on forever is refused" {
   expect stripes.colors([]) fails :empty
@@ -38,6 +41,30 @@ test "each reader keeps its own place, and so does a copy of one" {
 test "two uses of a stream in one design each start from its beginning" {
   shared = cycle("abc")
   expect first(9, interleave([shared, shared], counts([2, 1]))) == "abacabbcc"
+}
+
+test "there's room for the longest piece, wherever its length comes from" {
+  short = counts([1])
+  long = counts([4])
+  for lengths in [
+    counts([1, 4]),
+    interleave([short, long]),
+    short.switch_after(1, long),
+    counts([1, 4]).stretch(short),
+    counts([1, 9, 4, 9]).select(short, short),
+    counts([1, 4]).reverse(short),
+    counts([1, 4]).mirror(short).select(short, short),
+  ] {
+    expect first(5, cycle("abcde").reverse(lengths)) == "aedcb"
+  }
+}
+
+test "a piece that's too long to hold is refused, unless the limit is raised" {
+  expect compile(cycle("ab").mirror(counts([0xffff_ffff]))) fails TooLarge { .. }
+  stream = cycle("ab").reverse(counts([1000]))
+  expect compile(stream, max_bytes: 4000) fails TooLarge { max_bytes: 4000 }
+  var reader = compile(stream, max_bytes: 5000).reader()
+  expect spelled(reader.read(2)) == "ba"
 }
 
 test "a design that doubles 60 times is refused before it fills the memory" {
