@@ -99,6 +99,11 @@ fn Compiler.write(edit self, job: Job) {
       begin_piece = @add_stream(lengths, @add(:store(left, entry)))
       @code[entry] = :count_down(left, forward, @add(:pop(stack, next, begin_piece)))
     }
+    // This has nothing to do before a thread is pulled, so the source's code starts at `entry`.
+    :stripe_widths(source, widest) => {
+      measure = @add(:measure(@add_register(0), @add_register(0), widest, next, entry))
+      @jobs.push(Job { plan: source, entry, next: measure })
+    }
   }
 }
 

@@ -31,6 +31,9 @@ pub type Instruction =
   // A stack is a register that holds its depth, and then a register for each thread.
   | push(stack: Register, next: Address)
   | pop(stack: Register, next: Address, when_empty: Address)
+  // Adds the thread to the stripe that's being measured, and goes back for another. A thread that
+  // doesn't belong starts the next stripe, and the finished stripe's width is loaded.
+  | measure(color: Register, width: Register, widest: u32, next: Address, again: Address)
 
 pub data Program { code: List<Instruction>, values: List<u32>, first_words: List<u32> }
 
@@ -121,6 +124,14 @@ inline fn State.execute(edit self, program: Program, at: Address, edit thread: u
       thread = @words[stack + depth]
       @write(stack, depth - 1)
       next
+    }
+    :measure(color, width, widest, next, again) => {
+      so_far = @words[width]
+      is_finished = so_far == widest or (so_far > 0 and thread != @words[color])
+      @write(color, thread)
+      @write(width, if is_finished { 1 } else { so_far + 1 })
+      thread = so_far
+      if is_finished { next } else { again }
     }
   }
 }

@@ -11,3 +11,4 @@ pub type Plan =
   // No length is more than `longest`.
   | reverse(source: Frozen<Plan>, lengths: Frozen<Plan>, longest: u32)
   | mirror(source: Frozen<Plan>, lengths: Frozen<Plan>, longest: u32)
+  | stripe_widths(source: Frozen<Plan>, widest: u32)

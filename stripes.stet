@@ -92,6 +92,12 @@ pub fn Stream.mirror(self, lengths: Stream<Count>) -> Stream<T> {
   Stream { plan: Frozen.of(:mirror(@plan, lengths.plan, lengths.largest)), largest: @largest }
 }
 
+// Counts the threads in each stripe of one color, so `aabccc` gives 2 1 3. A stripe that's wider
+// than `widest` counts as several, since a solid stream would otherwise never give a count.
+pub fn Stream.stripe_widths(self, widest: Count) -> Stream<Count> {
+  Stream { plan: Frozen.of(:stripe_widths(@plan, u32(widest))), largest: u32(widest) }
+}
+
 // Compiles a stream. `max_bytes` limits its code, its cycles and one reader's state together.
 pub fn compile(stream: Stream<Color>, max_bytes: u32 = default_max_bytes) -> Machine
     fails TooLarge {

@@ -9,6 +9,7 @@ pub type Design =
   | switch(border: Design, count: Int, rest: Design)
   | reverse(source: Design, lengths: Design)
   | mirror(source: Design, lengths: Design)
+  | stripe_widths(source: Design, widest: Int)
 
 // Returns a design's first n values.
 pub fn first(design: Design, n: Int) -> List<Int> {
@@ -43,6 +44,11 @@ pub fn first(design: Design, n: Int) -> List<Int> {
       out = pieces(source, lengths, n).flat_map(piece => piece.reversed())
     :mirror(source, lengths) =>
       out = pieces(source, lengths, n).flat_map(piece => piece + piece.reversed())
+    :stripe_widths(source, widest) => {
+      for stripe in first(source, n * widest).chunks_by(value => value) {
+        for part in stripe.chunks(widest) { out.push(part.size) }
+      }
+    }
   }
 
   out.truncate(n)

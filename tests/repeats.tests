@@ -16,6 +16,13 @@ test "the lead-in ends where the colors begin to repeat, and not where the borde
   expect repeat_of(cycle("abc").switch_after(300, cycle("abc"))) == "(abc)"
 }
 
+test "a narrow first stripe that's the end of a wide one isn't a lead-in" {
+  // The first stripe of `a` is one thread wide, and the later ones are two.
+  expect repeat_of(cycle("xy").stretch(cycle("aba").stripe_widths(9))) == "(xyx)"
+  expect repeat_of(cycle("xy").stretch(cycle("abba").stripe_widths(9))) == "(xyyx)"
+  expect repeat_of(cycle("xyz").stretch(cycle("aba").stripe_widths(9))) == "(xyzzxyyzx)"
+}
+
 test "a border that seems to repeat isn't taken for the repeat" {
   stream = cycle("ab").switch_after(1000, cycle("c"))
   expect repeat_of(stream) == "ab".repeat(500) + "(c)"

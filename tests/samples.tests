@@ -17,6 +17,10 @@ pub fn sample(seed: u64, layers: Int) -> Sample<Color> {
   }
 
   for _ in 0..layers {
+    if rng.below(4) == 0 {
+      counts.push(measured(colors[colors.size - 1], 1 + rng.below(4)))
+    }
+
     if rng.below(2) == 0 { counts.push(combine(edit rng, counts, counts)) }
     colors.push(combine(edit rng, colors, counts))
   }
@@ -57,5 +61,12 @@ fn combine<T>(edit rng: random.Rng, earlier: [Sample<T>], counts: [Sample<Count>
       stream: stripes.interleave([b.stream, a.stream, b.stream], m.stream),
       design: :interleave([b.design, a.design, b.design], m.design),
     }
+  }
+}
+
+fn measured(source: Sample<Color>, widest: Int) -> Sample<Count> {
+  Sample {
+    stream: source.stream.stripe_widths(Count(widest)),
+    design: :stripe_widths(source.design, widest),
   }
 }

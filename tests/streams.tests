@@ -13,6 +13,9 @@ expect first(3, cycle("xy").switch_after(0, cycle("abc"))) == "abc"
 expect first(6, cycle("abcd").reverse(counts([3]))) == "cbabad"
 expect first(12, cycle("abcd").mirror(counts([3]))) == "abccbadabbad"
 expect first(9, cycle("abc").reverse(counts([2, 3])).reverse(counts([2, 3]))) == "abcabcabc"
+expect first(8, cycle("xy").stretch(cycle("aabccc").stripe_widths(9))) == "xxyxxxyy"
+expect first(8, cycle("xy").stretch(cycle("aaaaab").stripe_widths(3))) == "xxxyyxyy"
+expect first(8, cycle("xy").stretch(cycle("a").stripe_widths(3))) == "xxxyyyxx"
 
 test "a cycle that couldn't go on forever is refused" {
   expect stripes.colors([]) fails :empty
@@ -53,6 +56,7 @@ test "there's room for the longest piece, wherever its length comes from" {
     counts([1, 4]).stretch(short),
     counts([1, 9, 4, 9]).select(short, short),
     counts([1, 4]).reverse(short),
+    cycle("abbbb").stripe_widths(4),
     counts([1, 4]).mirror(short).select(short, short),
   ] {
     expect first(5, cycle("abcde").reverse(lengths)) == "aedcb"
