@@ -3,8 +3,15 @@
 import ./machine { Color }
 
 // An endless stream, as a lead-in and then `threads` laid end to end.
-pub type Repeat { pub readonly lead_in: List<Color>, pub readonly threads: List<Color> }
-  where threads.size > 0
+pub type Repeat {
+  pub readonly lead_in: List<Color>,
+  pub readonly threads: List<Color>,
+
+  // How many of `threads` have each color, in the order that the colors first appear.
+  pub readonly thread_counts: Map<Color, Int>,
+} where threads.size > 0
+
+pub data Stripe { color: Color, width: Int }
 
 // Returns the stream's thread at any position, counting from 0.
 pub fn Repeat.thread_at(self, position: Int) -> Color {
@@ -23,7 +30,27 @@ pub fn shortest(take threads: List<Color>, loop_start: Size) -> Repeat {
   var start = loop_start
   while start > 0 and threads[start - 1] == threads[start - 1 + period] { start -= 1 }
 
-  Repeat { lead_in: threads[..start], threads: threads[start..start + period] }
+  once = threads[start..start + period]
+  Repeat { lead_in: threads[..start], threads: once, thread_counts: count_colors(once) }
+}
+
+fn count_colors(threads: [Color]) -> Map<Color, Int> {
+  var counts = Map<Color, Int>()
+  for color in threads { counts.increment(color) }
+  counts
+}
+
+pub fn stripes_of(threads: [Color]) -> List<Stripe> {
+  var stripes = List<Stripe>()
+  for color in threads {
+    if edit stripes.last() is some(stripe) and stripe.color == color {
+      stripe.width += 1
+    } else {
+      stripes.push(Stripe { color, width: 1 })
+    }
+  }
+
+  stripes
 }
 
 // Returns the size of the shortest piece that makes `cycle` when it's laid end to end.

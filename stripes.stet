@@ -17,6 +17,7 @@ pub type Machine = machine.Machine
 pub type Reader = machine.Reader
 pub type Outcome = search.Outcome
 pub type Repeat = repeat.Repeat
+pub type Stripe = repeat.Stripe
 pub type TooLarge = compiler.TooLarge
 
 // A width, or the length of a piece. It's never 0, so every stream always has a next thread.
@@ -112,3 +113,6 @@ pub fn find_repeat(machine: Machine, max_steps: Int) -> Outcome {
 
   search.find_repeat(machine, max_steps)
 }
+
+// Gathers neighboring threads of one color into stripes, which is how a warp is written down.
+pub fn stripes_of(threads: [Color]) -> List<Stripe> { repeat.stripes_of(threads) }

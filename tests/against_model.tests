@@ -48,6 +48,9 @@ test "the reported repeat is the model's stream, and nothing shorter is" {
     expect List.filled_by(stream.size, at => Int(repeat.thread_at(at))) == stream
     expect not any shorter in 1..period { model.repeats(stream, start, shorter) }
     expect start == 0 or not model.repeats(stream, start - 1, period)
+    once = stream[start..start + period]
+    hues = Set.of(once).keys()
+    expect repeat.thread_counts == Map.of(hues, hue => (u32(hue), once.count(x => x == hue)))
     compared += 1
   }
 
