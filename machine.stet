@@ -43,7 +43,9 @@ pub type Machine { program: Frozen<Program> }
 // A position in a stream. A copy of a reader goes on from the same place by itself.
 pub type Reader { program: Frozen<Program>, state: State }
 
-type State { words: List<u32> }
+// The fingerprint is a weighted sum of how far each word is from its first value. Nearly all states
+// that differ have different ones, so comparing them seldom has to read the words.
+type State { fingerprint: u64 = 0, words: List<u32> }
 
 pub fn load(take program: Program) -> Machine { Machine { program: Frozen.of(program) } }
 
@@ -80,7 +82,9 @@ internal fn Reader.skip_within(edit self, edit steps_left: Int) -> Bool {
 }
 
 // If two readers of one machine have the same state, they'll give the same threads from now on.
-internal fn Reader.has_state_of(self, other: Reader) -> Bool { @state == other.state }
+internal fn Reader.has_state_of(self, other: Reader) -> Bool {
+  @state.fingerprint == other.state.fingerprint and @state.words == other.state.words
+}
 
 // Runs one instruction, and returns the address of the next.
 inline fn State.execute(edit self, program: Program, at: Address, edit thread: u32) -> Address {
@@ -144,4 +148,14 @@ inline fn State.rotate(edit self, register: Register, start: u32, end: u32) -> u
   value
 }
 
-inline fn State.write(edit self, register: Register, value: u32) { @words[register] = value }
+// Every change goes through here. If one missed the fingerprint, equal states could seem to differ.
+inline fn State.write(edit self, register: Register, value: u32) {
+  @fingerprint = @fingerprint +% (u64(value) -% u64(@words[register])) *% weight(register)
+  @words[register] = value
+}
+
+// The shift keeps the weights from rising evenly, which would let small changes cancel out.
+inline fn weight(register: Register) -> u64 {
+  spread = (u64(register) + 1) *% 0x9e37_79b9_7f4a_7c15
+  spread ^ (spread >> 29)
+}
