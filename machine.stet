@@ -55,7 +55,7 @@ pub fn Machine.reader(self) -> Reader {
 }
 
 // Pulls one thread.
-pub fn Reader.next(edit self) -> Color {
+pub inline fn Reader.next(edit self) -> Color {
   var at = entry, thread: u32 = 0
   while at != done { at = @state.execute(@program, at, edit thread) }
   thread

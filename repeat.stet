@@ -30,8 +30,13 @@ pub fn shortest(take threads: List<Color>, loop_start: Size) -> Repeat {
   var start = loop_start
   while start > 0 and threads[start - 1] == threads[start - 1 + period] { start -= 1 }
 
-  once = threads[start..start + period]
-  Repeat { lead_in: threads[..start], threads: once, thread_counts: count_colors(once) }
+  // The repeat can be very long, so it stays in the list that it came in.
+  lead_in = copy threads[..start]
+  threads.truncate(start + period)
+  threads.remove_range(0, start)
+  threads.shrink_to_fit()
+  thread_counts = count_colors(threads)
+  Repeat { lead_in, threads, thread_counts }
 }
 
 fn count_colors(threads: [Color]) -> Map<Color, Int> {
