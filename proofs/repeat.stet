@@ -1,0 +1,200 @@
+// Facts about periods, which show that the reduced repeat is exact and that none is shorter.
+part of repeat
+
+proof fn repeats_at(stream: Loop, from: Int, period: Int, index: Int) {
+  require stream.repeats(from, period), index >= from
+  claim stream.thread(index) == stream.thread(index + period)
+
+  at = Position { index }
+  prove stream.thread(at.index) == stream.thread(at.index + period) by {
+    unfold stream.repeats(from, period)
+  }
+}
+
+proof fn loop_repeats(stream: Loop) {
+  require stream.is_valid()
+  claim stream.repeats(stream.start, stream.size())
+}
+
+proof fn repeats_one_earlier(stream: Loop, from: Int, period: Int) {
+  require stream.repeats(from, period), stream.thread(from - 1) == stream.thread(from - 1 + period)
+  claim stream.repeats(from - 1, period)
+}
+
+// A thread is the same as the one at its place in the first repeat.
+proof fn falls_back(stream: Loop, from: Int, period: Int, index: Int) {
+  require stream.repeats(from, period), period > 0, index >= from
+  claim stream.thread(index) == stream.thread(from + (index - from) % period)
+  decreases index - from
+
+  if index >= from + period {
+    falls_back(stream, from, period, index - period)
+    repeats_at(stream, from, period, index - period)
+    prove (index - period - from) % period == (index - from) % period
+  }
+}
+
+// If a stream repeats from somewhere, then all of its periods hold from there.
+proof fn periods_share_start(stream: Loop, from: Int, period: Int, other_from: Int, other: Int) {
+  require stream.repeats(from, period), stream.repeats(other_from, other), period > 0, other > 0
+  claim stream.repeats(from, other)
+
+  prove every at: Position {
+    if at.index >= from { stream.thread(at.index) == stream.thread(at.index + other) }
+  } by {
+    period_holds_early(stream, from, period, other_from, other, at.index)
+  }
+}
+
+proof fn period_holds_early(
+  stream: Loop,
+  from: Int,
+  period: Int,
+  other_from: Int,
+  other: Int,
+  index: Int,
+) {
+  require stream.repeats(from, period), stream.repeats(other_from, other), period > 0, other > 0
+  require index >= from
+  claim stream.thread(index) == stream.thread(index + other)
+  decreases max(other_from - index, 0)
+
+  if index >= other_from {
+    repeats_at(stream, other_from, other, index)
+  } else {
+    period_holds_early(stream, from, period, other_from, other, index + period)
+    repeats_at(stream, from, period, index)
+    repeats_at(stream, from, period, index + other)
+  }
+}
+
+proof fn remainder_repeats(stream: Loop, from: Int, long: Int, short: Int) {
+  require stream.repeats(from, long), stream.repeats(from, short), long >= 0, short > 0
+  claim stream.repeats(from, long % short)
+  decreases long
+
+  if long >= short {
+    prove every at: Position {
+      if at.index >= from {
+        stream.thread(at.index) == stream.thread(at.index + (long - short))
+      }
+    } by {
+      repeats_at(stream, from, long, at.index)
+      repeats_at(stream, from, short, at.index + (long - short))
+    }
+
+    prove stream.repeats(from, long - short)
+    remainder_repeats(stream, from, long - short, short)
+    prove (long - short) % short == long % short
+  }
+}
+
+// A shortest period divides the loop's size, or else the remainder would be a shorter one.
+proof fn skip_to_divisor(stream: Loop, period: Int, copies: Int, limit: Int) {
+  require stream.is_valid(), stream.has_no_period_below(period), period > 0, copies > 0
+  require copies * period < stream.size() < (copies + 1) * period
+  require (limit - 1) * copies < stream.size()
+  claim stream.has_no_period_below(limit)
+  decreases max(limit, 0)
+
+  if limit > period {
+    last = limit - 1
+    prove (last - 1) * copies < stream.size()
+    skip_to_divisor(stream, period, copies, last)
+    prove copies * last < stream.size() < (copies + 1) * last
+    prove stream.size() % last == stream.size() - copies * last
+    if stream.repeats(stream.start, last) {
+      loop_repeats(stream)
+      remainder_repeats(stream, stream.start, stream.size(), last)
+      prove 1 <= stream.size() % last < last
+    }
+  }
+}
+
+// Whether the loop's first `count` threads are each the same as the one `shift` places after it.
+spec fn Loop.agrees(self, shift: Int, count: Int) -> Bool {
+  @is_valid()
+    and shift > 0
+    and 0 <= count <= @size() - shift
+    and every at in 0..count { @threads[@start..][at] == @threads[@start..][at + shift] }
+}
+
+proof fn agrees_at(stream: Loop, shift: Int, count: Int, index: Int) {
+  require stream.agrees(shift, count), stream.start <= index < stream.start + count
+  claim stream.thread(index) == stream.thread(index + shift)
+
+  prove stream.threads[stream.start..][index - stream.start]
+    == stream.threads[stream.start..][index - stream.start + shift]
+}
+
+proof fn skip_past_mismatch(stream: Loop, shift: Int, mismatch: Int) {
+  require stream.has_no_period_below(shift), stream.agrees(shift, mismatch)
+  require stream.thread(stream.start + mismatch) != stream.thread(stream.start + mismatch + shift)
+  claim stream.has_no_period_below(max(shift, mismatch) + 1)
+
+  index = stream.start + mismatch
+  if stream.repeats(stream.start, shift) { repeats_at(stream, stream.start, shift, index) }
+  prove every period in 1..=mismatch { not stream.repeats(stream.start, period) } by {
+    if stream.repeats(stream.start, period) {
+      repeats_at(stream, stream.start, period, index - period)
+      agrees_at(stream, shift, mismatch, index - period)
+      repeats_at(stream, stream.start, period, index - period + shift)
+    }
+  }
+}
+
+// A divisor that holds inside the loop also holds across the join from its end to its start.
+proof fn divisor_repeats(stream: Loop, period: Int, copies: Int) {
+  require stream.agrees(period, stream.size() - period), copies * period == stream.size()
+  claim stream.repeats(stream.start, period)
+
+  prove every at: Position {
+    if at.index >= stream.start { stream.thread(at.index) == stream.thread(at.index + period) }
+  } by {
+    divisor_holds(stream, period, copies, at.index)
+  }
+}
+
+proof fn divisor_holds(stream: Loop, period: Int, copies: Int, index: Int) {
+  require stream.agrees(period, stream.size() - period), copies * period == stream.size()
+  require index >= stream.start
+  claim stream.thread(index) == stream.thread(index + period)
+  decreases index
+
+  if index >= stream.threads.size {
+    divisor_holds(stream, period, copies, index - stream.size())
+  } else if index + period < stream.threads.size {
+    agrees_at(stream, period, stream.size() - period, index)
+  } else {
+    prove copies >= 1 and (copies - 1) * period == stream.size() - period
+    copies_agree(stream, period, index + period - stream.size(), copies - 1)
+  }
+}
+
+proof fn copies_agree(stream: Loop, period: Int, index: Int, copies: Int) {
+  require stream.agrees(period, stream.size() - period), copies >= 0
+  require index >= stream.start, index + copies * period < stream.threads.size
+  claim stream.thread(index) == stream.thread(index + copies * period)
+  decreases copies
+
+  if copies > 0 {
+    prove copies * period == period + (copies - 1) * period and (copies - 1) * period >= 0
+    agrees_at(stream, period, stream.size() - period, index)
+    copies_agree(stream, period, index + period, copies - 1)
+  }
+}
+
+proof fn nothing_is_shorter(stream: Loop, start: Int, period: Int, other_start: Int, other: Int) {
+  require stream.is_valid(), stream.has_no_period_below(period), period > 0
+  require start == 0 or stream.thread(start - 1) != stream.thread(start - 1 + period)
+  require stream.repeats(start, period),
+    stream.repeats(other_start, other),
+    other > 0,
+    other_start >= 0
+  claim other >= period and other_start >= start
+
+  loop_repeats(stream)
+  periods_share_start(stream, stream.start, stream.size(), other_start, other)
+  periods_share_start(stream, other_start, other, start, period)
+  if other_start < start { repeats_at(stream, other_start, period, start - 1) }
+}
