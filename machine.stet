@@ -56,6 +56,8 @@ pub fn Machine.reader(self) -> Reader {
 
 // Pulls one thread.
 pub inline fn Reader.next(edit self) -> Color {
+  claim never allocates
+
   var at = entry, thread: u32 = 0
   while at != done { at = @state.execute(@program, at, edit thread) }
   thread
@@ -71,8 +73,15 @@ pub fn Reader.read(edit self, count: Size) -> List<Color> {
 // Passes over one thread, and pays a step for each instruction. If the steps run out, it returns
 // false partway through a pull, and the reader mustn't be used again.
 internal fn Reader.skip_within(edit self, edit steps_left: Int) -> Bool {
+  claim if result { 0 <= steps_left < old steps_left }
+  claim terminates
+
   var at = entry, thread: u32 = 0
   while at != done {
+    invariant steps_left <= old steps_left
+    invariant at == entry or 0 <= steps_left < old steps_left
+    decreases max(steps_left, 0)
+
     if steps_left <= 0 { return false }
     steps_left -= 1
     at = @state.execute(@program, at, edit thread)
@@ -159,3 +168,25 @@ inline fn weight(register: Register) -> u64 {
   spread = (u64(register) + 1) *% 0x9e37_79b9_7f4a_7c15
   spread ^ (spread >> 29)
 }
+
+// The rest is only for claims.
+
+// What a call of `next` gives, as a value.
+pub data Pulled { thread: Color, reader: Reader }
+
+pub fn pulled(take reader: Reader) -> Pulled? {
+  thread = reader.next()
+  Pulled { thread, reader }
+}
+
+// A new reader, after it has pulled `count` threads. It's none if one of those pulls doesn't
+// return.
+pub spec fn Machine.reader_after(self, count: Int) -> Reader? {
+  decreases max(count, 0)
+
+  if count <= 0 { return @reader() }
+  pulled(try @reader_after(count - 1))?.reader
+}
+
+// The machine's stream: what a new reader's `next` returns, after `index` earlier calls.
+pub spec fn Machine.thread(self, index: Int) -> Color? { pulled(try @reader_after(index))?.thread }

@@ -1,13 +1,20 @@
 // Finds where a machine's state comes around, by Brent's method.
 import ./machine { Color, Machine }
-import ./repeat { Repeat }
+import ./repeat { Loop, Position, Repeat }
+
+part proofs/search
 
 // `unknown` means that the budget ran out. Every stream does repeat, so a larger one may find it.
 pub type Outcome = found(Repeat) | unknown
 
 pub fn find_repeat(machine: Machine, max_steps: Int) -> Outcome {
+  claim if result is :found(found) { reproduces(found, machine) }
+  claim if result is :found(found) { is_shortest(found, machine) }
+  claim if result is :found(found) { found.is_counted() }
+
   loop_size = find_loop_size(machine, max_steps) else return :unknown
   (threads, loop_start) = read_first_loop(machine, loop_size)
+  proof loop_is_the_stream(machine, Loop { threads, start: loop_start })
   :found(repeat.shortest(threads, loop_start))
 }
 
@@ -15,9 +22,14 @@ pub fn find_repeat(machine: Machine, max_steps: Int) -> Outcome {
 // The tortoise waits for the hare to come back to it, and jumps to the hare after 1, 2, 4, ...
 // threads. Only those two states are kept, however long the search takes.
 fn find_loop_size(machine: Machine, max_steps: Int) -> Int? {
+  claim if result is some(size) { size > 0 }
+  claim terminates
+
   var tortoise = machine.reader(), hare = machine.reader()
   var steps_left = max_steps, distance = 0, patience = 1
   while hare.skip_within(edit steps_left) {
+    decreases steps_left
+
     distance += 1
     if hare.has_state_of(tortoise) { return distance }
     if distance == patience {
@@ -33,13 +45,57 @@ fn find_loop_size(machine: Machine, max_steps: Int) -> Int? {
 // Returns the threads up to the end of the first loop, and where that loop starts. It's where two
 // readers that are one loop apart first have the same state.
 fn read_first_loop(machine: Machine, loop_size: Size) -> (List<Color>, Size) {
-  var behind = machine.reader(), ahead = machine.reader()
-  var threads = ahead.read(loop_size)
+  claim result.0.size == result.1 + loop_size
+  claim every at, thread in result.0 { machine.thread(at) == thread }
+  claim identical(machine.reader_after(result.1), machine.reader_after(result.0.size))
+
+  var behind = machine.reader(), ahead = machine.reader(), threads = List<Color>()
+  for _ in 0..loop_size {
+    invariant identical(machine.reader_after(threads.size), some(ahead))
+    invariant every at, thread in threads { machine.thread(at) == thread }
+
+    threads.push(ahead.next())
+  }
+
   while not ahead.has_state_of(behind) {
+    invariant threads.size >= loop_size
+    invariant identical(machine.reader_after(threads.size), some(ahead))
+    invariant identical(machine.reader_after(threads.size - loop_size), some(behind))
+    invariant every at, thread in threads { machine.thread(at) == thread }
+
     _ = behind.next()
     threads.push(ahead.next())
   }
 
   loop_start = threads.size - loop_size
   (threads, loop_start)
+}
+
+// The claims above are written in terms of these definitions, which are never compiled.
+
+// The lead-in, and then the repeat laid end to end, is the machine's stream at every position.
+pub spec fn reproduces(found: Repeat, machine: Machine) -> Bool {
+  every at: Position {
+    if at.index >= 0 { machine.thread(at.index) == found.unrolled(at.index) }
+  }
+}
+
+// However else the stream repeats, neither that repeat nor its lead-in is shorter.
+pub spec fn is_shortest(found: Repeat, machine: Machine) -> Bool {
+  every from: Size {
+    every period: Size {
+      if period > 0 and repeats(machine, from, period) {
+        period >= found.threads.size and from >= found.lead_in.size
+      }
+    }
+  }
+}
+
+pub spec fn repeats(machine: Machine, from: Int, period: Int) -> Bool {
+  opaque
+  every at: Position {
+    if at.index >= from {
+      machine.thread(at.index) == machine.thread(at.index + period)
+    }
+  }
 }

@@ -110,6 +110,9 @@ pub fn compile(stream: Stream<Color>, max_bytes: u32 = default_max_bytes) -> Mac
 // twice as many again.
 pub fn find_repeat(machine: Machine, max_steps: Int) -> Outcome {
   require max_steps >= 0
+  claim if result is :found(found) { search.reproduces(found, machine) }
+  claim if result is :found(found) { search.is_shortest(found, machine) }
+  claim if result is :found(found) { found.is_counted() }
 
   search.find_repeat(machine, max_steps)
 }
