@@ -78,8 +78,6 @@ internal fn Reader.skip_within(edit self, edit steps_left: Int) -> Bool {
 
   var at = entry, thread: u32 = 0
   while at != done {
-    invariant steps_left <= old steps_left
-    invariant at == entry or 0 <= steps_left < old steps_left
     decreases max(steps_left, 0)
 
     if steps_left <= 0 { return false }

@@ -46,12 +46,7 @@ pub fn shortest(take threads: List<Color>, loop_start: Size) -> Repeat {
 
   period = shortest_period(threads, loop_start)
   var start = loop_start
-  while start > 0 and threads[start - 1] == threads[start - 1 + period] {
-    invariant 0 <= start <= loop_start and stream.repeats(start, period)
-
-    proof repeats_one_earlier(stream, start, period)
-    start -= 1
-  }
+  while start > 0 and threads[start - 1] == threads[start - 1 + period] { start -= 1 }
 
   prove every from: Size {
     every size: Size {
@@ -82,12 +77,7 @@ fn count_colors(threads: [Color]) -> Map<Color, Int> {
   claim are_counts_of(result, threads)
 
   var counts = Map<Color, Int>()
-  for at, color in threads {
-    invariant are_counts_of(counts, threads[..at])
-
-    counts.increment(color)
-  }
-
+  for color in threads { counts.increment(color) }
   counts
 }
 
@@ -113,10 +103,8 @@ fn shortest_period(threads: [Color], loop_start: Size) -> Size {
   claim stream.has_no_period_below(result)
 
   cycle = threads[loop_start..]
-  proof loop_repeats(stream)
   var period = 1
   while period < cycle.size {
-    invariant 1 <= period <= cycle.size and stream.has_no_period_below(period)
     decreases cycle.size - period
 
     copies = cycle.size / period

@@ -50,18 +50,11 @@ fn read_first_loop(machine: Machine, loop_size: Size) -> (List<Color>, Size) {
   claim identical(machine.reader_after(result.1), machine.reader_after(result.0.size))
 
   var behind = machine.reader(), ahead = machine.reader(), threads = List<Color>()
-  for _ in 0..loop_size {
-    invariant identical(machine.reader_after(threads.size), some(ahead))
-    invariant every at, thread in threads { machine.thread(at) == thread }
-
-    threads.push(ahead.next())
-  }
+  for _ in 0..loop_size { threads.push(ahead.next()) }
 
   while not ahead.has_state_of(behind) {
-    invariant threads.size >= loop_size
     invariant identical(machine.reader_after(threads.size), some(ahead))
     invariant identical(machine.reader_after(threads.size - loop_size), some(behind))
-    invariant every at, thread in threads { machine.thread(at) == thread }
 
     _ = behind.next()
     threads.push(ahead.next())

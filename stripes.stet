@@ -107,7 +107,7 @@ pub fn compile(stream: Stream<Color>, max_bytes: u32 = default_max_bytes) -> Mac
 
 // Finds a stream's shortest repeat, and the shortest lead-in before it. The search runs at most
 // `max_steps` instructions, in fixed memory. If it succeeds, reading out the answer takes up to
-// twice as many again.
+// twice as many again, and memory for at most one thread for each step.
 pub fn find_repeat(machine: Machine, max_steps: Int) -> Outcome {
   require max_steps >= 0
   claim if result is :found(found) { search.reproduces(found, machine) }

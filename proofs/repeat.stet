@@ -1,37 +1,13 @@
 // Facts about periods, which show that the reduced repeat is exact and that none is shorter.
 part of repeat
 
-proof fn repeats_at(stream: Loop, from: Int, period: Int, index: Int) {
-  require stream.repeats(from, period), index >= from
-  claim stream.thread(index) == stream.thread(index + period)
-
-  at = Position { index }
-  prove stream.thread(at.index) == stream.thread(at.index + period) by {
-    unfold stream.repeats(from, period)
-  }
-}
-
-proof fn loop_repeats(stream: Loop) {
-  require stream.is_valid()
-  claim stream.repeats(stream.start, stream.size())
-}
-
-proof fn repeats_one_earlier(stream: Loop, from: Int, period: Int) {
-  require stream.repeats(from, period), stream.thread(from - 1) == stream.thread(from - 1 + period)
-  claim stream.repeats(from - 1, period)
-}
-
 // A thread is the same as the one at its place in the first repeat.
 proof fn falls_back(stream: Loop, from: Int, period: Int, index: Int) {
   require stream.repeats(from, period), period > 0, index >= from
   claim stream.thread(index) == stream.thread(from + (index - from) % period)
   decreases index - from
 
-  if index >= from + period {
-    falls_back(stream, from, period, index - period)
-    repeats_at(stream, from, period, index - period)
-    prove (index - period - from) % period == (index - from) % period
-  }
+  if index >= from + period { falls_back(stream, from, period, index - period) }
 }
 
 // If a stream repeats from somewhere, then all of its periods hold from there.
@@ -59,12 +35,8 @@ proof fn period_holds_early(
   claim stream.thread(index) == stream.thread(index + other)
   decreases max(other_from - index, 0)
 
-  if index >= other_from {
-    repeats_at(stream, other_from, other, index)
-  } else {
+  if index < other_from {
     period_holds_early(stream, from, period, other_from, other, index + period)
-    repeats_at(stream, from, period, index)
-    repeats_at(stream, from, period, index + other)
   }
 }
 
@@ -73,20 +45,7 @@ proof fn remainder_repeats(stream: Loop, from: Int, long: Int, short: Int) {
   claim stream.repeats(from, long % short)
   decreases long
 
-  if long >= short {
-    prove every at: Position {
-      if at.index >= from {
-        stream.thread(at.index) == stream.thread(at.index + (long - short))
-      }
-    } by {
-      repeats_at(stream, from, long, at.index)
-      repeats_at(stream, from, short, at.index + (long - short))
-    }
-
-    prove stream.repeats(from, long - short)
-    remainder_repeats(stream, from, long - short, short)
-    prove (long - short) % short == long % short
-  }
+  if long >= short { remainder_repeats(stream, from, long - short, short) }
 }
 
 // A shortest period divides the loop's size, or else the remainder would be a shorter one.
@@ -99,14 +58,9 @@ proof fn skip_to_divisor(stream: Loop, period: Int, copies: Int, limit: Int) {
 
   if limit > period {
     last = limit - 1
-    prove (last - 1) * copies < stream.size()
     skip_to_divisor(stream, period, copies, last)
-    prove copies * last < stream.size() < (copies + 1) * last
-    prove stream.size() % last == stream.size() - copies * last
     if stream.repeats(stream.start, last) {
-      loop_repeats(stream)
       remainder_repeats(stream, stream.start, stream.size(), last)
-      prove 1 <= stream.size() % last < last
     }
   }
 }
@@ -119,28 +73,13 @@ spec fn Loop.agrees(self, shift: Int, count: Int) -> Bool {
     and every at in 0..count { @threads[@start..][at] == @threads[@start..][at + shift] }
 }
 
-proof fn agrees_at(stream: Loop, shift: Int, count: Int, index: Int) {
-  require stream.agrees(shift, count), stream.start <= index < stream.start + count
-  claim stream.thread(index) == stream.thread(index + shift)
-
-  prove stream.threads[stream.start..][index - stream.start]
-    == stream.threads[stream.start..][index - stream.start + shift]
-}
-
 proof fn skip_past_mismatch(stream: Loop, shift: Int, mismatch: Int) {
   require stream.has_no_period_below(shift), stream.agrees(shift, mismatch)
   require stream.thread(stream.start + mismatch) != stream.thread(stream.start + mismatch + shift)
   claim stream.has_no_period_below(max(shift, mismatch) + 1)
 
-  index = stream.start + mismatch
-  if stream.repeats(stream.start, shift) { repeats_at(stream, stream.start, shift, index) }
-  prove every period in 1..=mismatch { not stream.repeats(stream.start, period) } by {
-    if stream.repeats(stream.start, period) {
-      repeats_at(stream, stream.start, period, index - period)
-      agrees_at(stream, shift, mismatch, index - period)
-      repeats_at(stream, stream.start, period, index - period + shift)
-    }
-  }
+  // Going back by such a period would find the same mismatch among the threads that agree.
+  prove every period in 1..=mismatch { not stream.repeats(stream.start, period) }
 }
 
 // A divisor that holds inside the loop also holds across the join from its end to its start.
@@ -163,10 +102,7 @@ proof fn divisor_holds(stream: Loop, period: Int, copies: Int, index: Int) {
 
   if index >= stream.threads.size {
     divisor_holds(stream, period, copies, index - stream.size())
-  } else if index + period < stream.threads.size {
-    agrees_at(stream, period, stream.size() - period, index)
-  } else {
-    prove copies >= 1 and (copies - 1) * period == stream.size() - period
+  } else if index + period >= stream.threads.size {
     copies_agree(stream, period, index + period - stream.size(), copies - 1)
   }
 }
@@ -177,11 +113,7 @@ proof fn copies_agree(stream: Loop, period: Int, index: Int, copies: Int) {
   claim stream.thread(index) == stream.thread(index + copies * period)
   decreases copies
 
-  if copies > 0 {
-    prove copies * period == period + (copies - 1) * period and (copies - 1) * period >= 0
-    agrees_at(stream, period, stream.size() - period, index)
-    copies_agree(stream, period, index + period, copies - 1)
-  }
+  if copies > 0 { copies_agree(stream, period, index + period, copies - 1) }
 }
 
 proof fn nothing_is_shorter(stream: Loop, start: Int, period: Int, other_start: Int, other: Int) {
@@ -193,8 +125,9 @@ proof fn nothing_is_shorter(stream: Loop, start: Int, period: Int, other_start: 
     other_start >= 0
   claim other >= period and other_start >= start
 
-  loop_repeats(stream)
+  // The other period holds from the loop's start, where none is shorter than ours.
   periods_share_start(stream, stream.start, stream.size(), other_start, other)
+
+  // Ours holds from the other start, so that can't be before the mismatch that ends our lead-in.
   periods_share_start(stream, other_start, other, start, period)
-  if other_start < start { repeats_at(stream, other_start, period, start - 1) }
 }

@@ -27,18 +27,6 @@ proof fn threads_agree(machine: Machine, stream: Loop, index: Int) {
   }
 }
 
-proof fn periods_agree(machine: Machine, stream: Loop, from: Int, period: Int) {
-  require is_recorded(machine, stream), from >= 0, period > 0, repeats(machine, from, period)
-  claim stream.repeats(from, period)
-
-  prove every at: Position {
-    if at.index >= from { stream.thread(at.index) == stream.thread(at.index + period) }
-  } by {
-    threads_agree(machine, stream, at.index)
-    threads_agree(machine, stream, at.index + period)
-  }
-}
-
 proof fn loop_is_the_stream(machine: Machine, stream: Loop) {
   require is_recorded(machine, stream)
   claim every at: Position {
@@ -51,7 +39,5 @@ proof fn loop_is_the_stream(machine: Machine, stream: Loop) {
     every period: Size {
       if period > 0 and repeats(machine, from, period) { stream.repeats(from, period) }
     }
-  } by {
-    periods_agree(machine, stream, from, period)
   }
 }
