@@ -18,3 +18,11 @@
 4. Two readers of one stream never disturb each other's position, even inside one design.
 5. If the step budget runs out first, I'm told that the repeat is unknown, and never given a guess.
 6. The machine gives the threads that my calls describe, from a state that never grows.
+
+## Other rules
+- A repeat starts at the earliest thread that it can, even in the middle of a stripe. So its first
+  and last stripes may have the same color.
+- A mirror doubles the thread at its turn, as in `abccba`.
+- `thread_counts` lists colors in the order that they first appear in the repeat.
+- The budget covers only the search. Reading out a repeat that was found isn't charged to it.
+- A stream that's used twice in a design counts twice toward `max_bytes`.
