@@ -9,16 +9,21 @@ pub data Sample<T> { stream: Stream<T>, design: Design }
 pub fn sample(seed: u64, layers: Int) -> Sample<Color> {
   var rng = random.new(seed)
   var colors = List<Sample<Color>>(), counts = List<Sample<Count>>()
+  yarns = palette(edit rng)
   for _ in 0..2 {
-    hues = numbers(edit rng, lowest: 0)
+    hues = drawn(edit rng, yarns)
     colors.push(Sample { stream: stripes.colors(hues.map(hue => u32(hue))), design: :cycle(hues) })
-    widths = numbers(edit rng, lowest: 1)
+    widths = drawn(edit rng, [1, 2, 3])
     counts.push(Sample { stream: stripes.counts(widths), design: :cycle(widths) })
   }
 
   for _ in 0..layers {
     if rng.below(4) == 0 {
       counts.push(measured(colors[colors.size - 1], 1 + rng.below(4)))
+    }
+
+    if rng.below(4) == 0 {
+      counts.push(measured(counts[counts.size - 1], 1 + rng.below(4)))
     }
 
     if rng.below(2) == 0 { counts.push(combine(edit rng, counts, counts)) }
@@ -28,10 +33,18 @@ pub fn sample(seed: u64, layers: Int) -> Sample<Color> {
   colors[colors.size - 1]
 }
 
-// With only three values, streams often repeat sooner than their states do.
-fn numbers(edit rng: random.Rng, lowest: Int) -> List<Int> {
+// Picks three colors from anywhere in a u32. Two of them differ in just one bit, so that a
+// comparison has to read them all. A register starts as 0, and the largest u32 also means `done`.
+fn palette(edit rng: random.Rng) -> List<Int> {
+  if rng.below(4) == 0 { return [0, 1, 2] }
+  color = [0, 0xffff_ffff, rng.below(1 << 32)][rng.below(3)]
+  [color, color ^ (1 << rng.below(32)), rng.below(1 << 32)]
+}
+
+// With only three choices, streams often repeat sooner than their states do.
+fn drawn(edit rng: random.Rng, choices: [Int]) -> List<Int> {
   var values = List<Int>()
-  for _ in 0..=rng.below(4) { values.push(lowest + rng.below(3)) }
+  for _ in 0..=rng.below(4) { values.push(choices[rng.below(choices.size)]) }
   values
 }
 
@@ -64,7 +77,7 @@ fn combine<T>(edit rng: random.Rng, earlier: [Sample<T>], counts: [Sample<Count>
   }
 }
 
-fn measured(source: Sample<Color>, widest: Int) -> Sample<Count> {
+fn measured<T>(source: Sample<T>, widest: Int) -> Sample<Count> {
   Sample {
     stream: source.stream.stripe_widths(Count(widest)),
     design: :stripe_widths(source.design, widest),

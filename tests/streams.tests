@@ -1,4 +1,4 @@
-import stripes { TooLarge, compile, counts, interleave }
+import stripes { Color, Stream, TooLarge, colors, compile, counts, interleave }
 import ./letters { cycle, first, spelled }
 
 expect first(7, cycle("abc")) == "abcabca"
@@ -16,6 +16,46 @@ expect first(9, cycle("abc").reverse(counts([2, 3])).reverse(counts([2, 3]))) ==
 expect first(8, cycle("xy").stretch(cycle("aabccc").stripe_widths(9))) == "xxyxxxyy"
 expect first(8, cycle("xy").stretch(cycle("aaaaab").stripe_widths(3))) == "xxxyyxyy"
 expect first(8, cycle("xy").stretch(cycle("a").stripe_widths(3))) == "xxxyyyxx"
+expect first(8, cycle("xy").stretch(counts([5, 5, 7]).stripe_widths(9))) == "xxyxxyxx"
+
+fn read(count: Size, stream: Stream<Color>) -> List<Color> {
+  var reader = compile(stream).reader()
+  reader.read(count)
+}
+
+test "each call keeps every bit of a color" {
+  a: Color = each(0, 0xffff_ffff)
+  b = a ^ (u32(1) << each(0..32))
+  pair = colors([a, b])
+  two = counts([2])
+  expect read(4, pair.stretch(two)) == [a, a, b, b]
+  expect read(4, interleave([pair, pair])) == [a, a, b, b]
+  expect read(4, interleave([pair, pair], two)) == [a, b, a, b]
+  expect read(4, pair.select(two, counts([1]))) == [a, b, b, a]
+  expect read(4, pair.switch_after(1, pair)) == [a, a, b, a]
+  expect read(4, pair.reverse(two)) == [b, a, b, a]
+  expect read(4, pair.mirror(two)) == [a, b, b, a]
+}
+
+test "values that differ in any one bit are in different stripes" {
+  bit = u32(1) << each(0..32)
+  expect first(6, cycle("xy").stretch(colors([0, 0, bit]).stripe_widths(9))) == "xxyxxy"
+  widths = counts([0xffff_ffff, 0xffff_ffff, Int(~bit)]).stripe_widths(9)
+  expect first(6, cycle("xy").stretch(widths)) == "xxyxxy"
+}
+
+test "a stripe or a piece can be wider than 16 bits" {
+  wide = 70_000
+  solid = cycle("ab").stretch(counts([wide]))
+  expected = "a".repeat(wide) + "b"
+  expect first(wide + 1, solid) == expected
+  expect first(wide + 1, cycle("ab").stretch(solid.stripe_widths(100_000))) == expected
+  expect first(wide + 1, interleave([cycle("a"), cycle("b")], counts([wide]))) == expected
+  expect first(wide + 1, cycle("a").switch_after(u32(wide), cycle("b"))) == expected
+  expect first(2, solid.select(counts([1]), counts([wide - 1]))) == "ab"
+  expect first(2, solid.reverse(counts([wide + 1]))) == "ba"
+  expect first(wide + 3, solid.mirror(counts([wide + 1]))) == expected + "ba"
+}
 
 test "a cycle that couldn't go on forever is refused" {
   expect stripes.colors([]) fails :empty
