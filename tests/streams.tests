@@ -92,6 +92,7 @@ test "there's room for the longest piece, wherever its length comes from" {
   for lengths in [
     counts([1, 4]),
     interleave([short, long]),
+    interleave([short, long], short),
     short.switch_after(1, long),
     counts([1, 4]).stretch(short),
     counts([1, 9, 4, 9]).select(short, short),
@@ -101,6 +102,47 @@ test "there's room for the longest piece, wherever its length comes from" {
   ] {
     expect first(5, cycle("abcde").reverse(lengths)) == "aedcb"
   }
+}
+
+test "there's room for a piece whose length comes first, as a border's does" {
+  short = counts([1])
+  long = counts([4])
+  for lengths in [long.switch_after(1, short), interleave([long, short]), counts([4, 1])] {
+    expect first(5, cycle("abcde").reverse(lengths)) == "dcbae"
+    expect first(10, cycle("abcde").mirror(lengths)) == "abcddcbaee"
+  }
+}
+
+// An instruction takes 24 bytes, and a register or a value in a cycle takes 4.
+fn takes_exactly(stream: Stream<Color>, instructions: Int, registers: Int, values: Int) {
+  bytes = u32(24 * instructions + 4 * registers + 4 * values)
+  expect compile(stream, bytes) succeeds
+  expect compile(stream, bytes - 1) fails TooLarge { max_bytes: bytes - 1 }
+}
+
+test "a machine that fits max_bytes exactly is accepted, and one byte less is refused" {
+  abc = cycle("abc")
+  lengths = counts([2, 9])
+  takes_exactly(abc, instructions: 1, registers: 1, values: 3)
+  takes_exactly(cycle("a".repeat(1000)), instructions: 1, registers: 1, values: 1000)
+  takes_exactly(abc.stretch(lengths), instructions: 5, registers: 4, values: 5)
+  takes_exactly(interleave([abc, abc]), instructions: 3, registers: 3, values: 6)
+  takes_exactly(interleave([abc, abc], lengths), instructions: 6, registers: 5, values: 8)
+  takes_exactly(abc.select(lengths, lengths), instructions: 7, registers: 6, values: 7)
+  takes_exactly(abc.switch_after(1000, abc), instructions: 3, registers: 3, values: 6)
+  takes_exactly(abc.reverse(lengths), instructions: 6, registers: 4 + 9, values: 5)
+  takes_exactly(abc.mirror(lengths), instructions: 6, registers: 4 + 9, values: 5)
+  takes_exactly(abc.stretch(abc.stripe_widths(9)), instructions: 6, registers: 6, values: 6)
+  for bordered in [lengths.switch_after(1, counts([1])), counts([1]).switch_after(1, lengths)] {
+    takes_exactly(abc.reverse(bordered), instructions: 8, registers: 6 + 9, values: 6)
+  }
+}
+
+test "the default limit is 64 MiB" {
+  // All but the stack takes 168 bytes.
+  longest = ((64 << 20) - 168) / 4
+  expect compile(cycle("a").reverse(counts([longest]))) succeeds
+  expect compile(cycle("a").reverse(counts([longest + 1]))) fails TooLarge { .. }
 }
 
 test "a piece that's too long to hold is refused, unless the limit is raised" {
