@@ -49,7 +49,9 @@ An empty list, or a count outside 1 to 2^32 - 1, fails with `BadStream`.
 - `find_repeat(machine, max_steps)` returns `:found(repeat)` or `:unknown`. A repeat has `lead_in`, `threads`, `thread_counts` for one repeat, and `thread_at(position)`.
 - `stripes_of(threads)` gathers threads into stripes, each with a color and a width.
 
-The search uses Brent's method to find a state that comes around, and keeps only two states while it does. The threads between the two visits are then reduced to the shortest repeat that can be seen. A step is one instruction, and a thread usually takes one or two for each call that it passes through. Allow for up to three times the threads that the *state* takes to come around, which can be many more than the visible repeat.
+The search uses Brent's method to find a state that comes around, and keeps only two states while it does. The threads between the two visits are then reduced to the shortest repeat that can be seen. A step is one instruction, and a thread usually takes one or two for each call that it passes through.
+
+The budget has to follow the *state*, which has a lead-in and a loop of its own. Allow the steps for twice the threads in the state's lead-in, plus three times the threads in its loop. Both can be far longer than what's visible: a border of 1,000 threads is in the state's lead-in even if it looks just like the repeat.
 
 In bench/main.stet, a step takes about 4.5 ns, and a repeat of 34 million threads is found and counted in 1.6 s.
 
