@@ -1,6 +1,7 @@
 // Reduces a repeat to the shortest one that can be seen in the threads. A machine's state often
 // takes longer to come around than its colors do, as it does for the cycle `abab`.
 import ./machine { Color }
+import ./plan { Position }
 
 part proofs/repeat
 
@@ -142,9 +143,6 @@ fn first_mismatch(cycle: [Color], shift: Size) -> Size? {
 }
 
 // The claims above are written in terms of these definitions, which are never compiled.
-
-// Unlike an Int in an `every`, this has no upper limit.
-pub spec data Position { index: Int }
 
 // The thread at any position, once the repeat is laid end to end after the lead-in.
 pub spec fn Repeat.unrolled(self, index: Int) -> Color {

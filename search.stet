@@ -1,6 +1,7 @@
 // Finds where a machine's state comes around, by Brent's method.
 import ./machine { Color, Machine }
-import ./repeat { Loop, Position, Repeat }
+import ./plan { Position }
+import ./repeat { Loop, Repeat }
 
 part proofs/search
 

@@ -7,7 +7,7 @@ pub module
 
 import ./compiler
 import ./machine
-import ./plan { Plan }
+import ./plan { Plan, Position }
 import ./repeat
 import ./search
 
@@ -28,7 +28,11 @@ pub type Count = distinct u32 where it >= 1
 pub type Stream<T> {
   plan: Frozen<Plan>,
   largest: u32,  // No value is larger. It says how much room a reversed piece can need.
+  may_have_zero: Bool,
 }
+  claim @plan.is_sound()
+  claim @plan.is_at_most(@largest)
+  claim @may_have_zero or @plan.is_positive()
 
 pub type BadStream = empty | bad_count(Int)
 
@@ -44,59 +48,176 @@ BadStream is Shown {
 pub const default_max_bytes: u32 = 64 << 20
 
 // Goes around these colors forever, one thread of each.
-pub fn colors(cycle: [Color]) -> Stream<Color> fails BadStream { cycle_of(cycle) }
+pub fn colors(cycle: [Color]) -> Stream<Color> fails BadStream {
+  claim fails == cycle.is_empty()
+  claim if succeeds {
+    every at: Position {
+      if at.index >= 0 { result.at(at.index) == cycle[at.index % cycle.size] }
+    }
+  }
+
+  cycle_of(cycle)
+}
 
 // Goes around these counts forever.
 pub fn counts(cycle: [Int]) -> Stream<Count> fails BadStream {
+  claim fails == (cycle.is_empty() or any count in cycle { count < 1 or count > 0xffff_ffff })
+  claim if succeeds {
+    every at: Position {
+      if at.index >= 0 { result.at(at.index) == cycle[at.index % cycle.size] }
+    }
+  }
+
   cycle_of(cycle.map(count => u32(Count.of(count) else fail BadStream.bad_count(count))))
 }
 
 fn cycle_of<T>(take values: List<u32>) -> Stream<T> {
   largest = values.max() else fail BadStream.empty
-  Stream { plan: Frozen.of(:cycle(values)), largest }
+  may_have_zero = values.has(0)
+  Stream { plan: Frozen.of(:cycle(values)), largest, may_have_zero }
 }
 
 // Widens each thread into a stripe. With widths 2 1, `abc` becomes `aabccabbc`.
 pub fn Stream.stretch(self, widths: Stream<Count>) -> Stream<T> {
-  Stream { plan: Frozen.of(:stretch(@plan, widths.plan)), largest: @largest }
+  claim every place: Place {
+    if widths.has(place) {
+      result.at(widths.start(place.piece) + place.offset) == @at(place.piece)
+    }
+  } by {
+    plan.piece_at(widths.plan, place.piece, place.offset)
+  }
+
+  Stream { ..self, plan: Frozen.of(:stretch(@plan, as_lengths(widths))) }
 }
 
 // Takes a thread from each stream in turn, or a piece if `lengths` is given. `abc` and `xy` give
 // `axbycx`, and with lengths 2 1 they give `abxcay`. A stream waits in place for its next turn.
 pub fn interleave<T>(streams: [Stream<T>], lengths: Stream<Count>? = none) -> Stream<T>
     fails BadStream {
+  claim fails == streams.is_empty()
+  claim every at: Position {
+    if succeeds and lengths is none and at.index >= 0 {
+      result.at(at.index) == streams[at.index % streams.size].at(at.index / streams.size)
+    }
+  } by {
+    plan.interleave_by_threads(result.plan, streams.map(stream => stream.plan), at.index)
+  }
+
+  claim every place: Place {
+    if succeeds and lengths is some(pieces) and pieces.has(place) {
+      given = pieces.plan.earlier_turns(streams.size, place.piece)
+      result.at(pieces.start(place.piece) + place.offset)
+        == streams[place.piece % streams.size].at(given + place.offset)
+    }
+  } by {
+    plan.interleave_by_pieces(
+      result.plan,
+      streams.map(stream => stream.plan),
+      lengths?.plan,
+      place.piece,
+      place.offset,
+    )
+  }
+
   largest = streams.map(stream => stream.largest).max() else fail :empty
+  sources = streams.map(stream => stream.plan)
+  pieces = lengths.map(stream => as_lengths(stream))
   Stream {
-    plan: Frozen.of(:interleave(streams.map(stream => stream.plan), lengths?.plan)),
+    plan: Frozen.of(:interleave(sources, pieces)),
     largest,
+    may_have_zero: streams.any(stream => stream.may_have_zero),
   }
 }
 
 // Keeps a piece, drops a piece, and so on. Keeping 2 and dropping 1, `abcd` becomes `abdacdbc`.
 pub fn Stream.select(self, keep: Stream<Count>, drop: Stream<Count>) -> Stream<T> {
-  lengths: Plan = :interleave([keep.plan, drop.plan], none)
-  Stream { plan: Frozen.of(:select(@plan, Frozen.of(lengths))), largest: @largest }
+  claim every place: Place {
+    if keep.has(place) {
+      result.at(keep.start(place.piece) + place.offset)
+        == @at(keep.start(place.piece) + drop.start(place.piece) + place.offset)
+    }
+  } by {
+    if result.plan is :select(_, lengths) {
+      plan.kept_at(lengths, keep.plan, drop.plan, place.piece, place.offset)
+    }
+  }
+
+  lengths: Plan = :interleave([as_lengths(keep), as_lengths(drop)], none)
+  Stream { ..self, plan: Frozen.of(:select(@plan, Frozen.of(lengths))) }
 }
 
 // Gives `count` threads of this stream, as a border, and then `rest` from its beginning.
 pub fn Stream.switch_after(self, count: u32, rest: Stream<T>) -> Stream<T> {
-  Stream { plan: Frozen.of(:switch(@plan, count, rest.plan)), largest: max(@largest, rest.largest) }
+  claim every index in 0..count { result.at(index) == @at(index) }
+  claim every at: Position {
+    if at.index >= 0 { result.at(count + at.index) == rest.at(at.index) }
+  }
+
+  Stream {
+    plan: Frozen.of(:switch(@plan, count, rest.plan)),
+    largest: max(@largest, rest.largest),
+    may_have_zero: @may_have_zero or rest.may_have_zero,
+  }
 }
 
 // Cuts the stream into pieces, and reverses each. With lengths 3, `abcd` becomes `cbabad`.
 pub fn Stream.reverse(self, lengths: Stream<Count>) -> Stream<T> {
-  Stream { plan: Frozen.of(:reverse(@plan, lengths.plan, lengths.largest)), largest: @largest }
+  claim every place: Place {
+    if lengths.has(place) {
+      result.at(lengths.start(place.piece) + place.offset)
+        == @at(lengths.start(place.piece + 1) - 1 - place.offset)
+    }
+  } by {
+    plan.piece_at(lengths.plan, place.piece, place.offset)
+  }
+
+  Stream { ..self, plan: Frozen.of(:reverse(@plan, as_lengths(lengths), lengths.largest)) }
 }
 
 // Follows each piece with its reflection. With lengths 3, `abcd` becomes `abccbadabbad`.
 pub fn Stream.mirror(self, lengths: Stream<Count>) -> Stream<T> {
-  Stream { plan: Frozen.of(:mirror(@plan, lengths.plan, lengths.largest)), largest: @largest }
+  claim every place: Place {
+    if lengths.has(place) {
+      thread = @at(lengths.start(place.piece) + place.offset)
+      result.at(2 * lengths.start(place.piece) + place.offset) == thread
+        and result.at(2 * lengths.start(place.piece + 1) - 1 - place.offset) == thread
+    }
+  } by {
+    plan.piece_at(lengths.plan, place.piece, place.offset / 2)
+    plan.piece_at(lengths.plan, place.piece, lengths.at(place.piece) - 1 - place.offset / 2)
+  }
+
+  Stream { ..self, plan: Frozen.of(:mirror(@plan, as_lengths(lengths), lengths.largest)) }
 }
 
 // Counts the threads in each stripe of one color, so `aabccc` gives 2 1 3. A stripe that's wider
 // than `widest` counts as several, since a solid stream would otherwise never give a count.
 pub fn Stream.stripe_widths(self, widest: Count) -> Stream<Count> {
-  Stream { plan: Frozen.of(:stripe_widths(@plan, u32(widest))), largest: u32(widest) }
+  claim every stripe: Position {
+    if stripe.index >= 0 {
+      start = result.start(stripe.index)
+      width = result.at(stripe.index)
+      1 <= width <= u32(widest)
+        and (every offset in 0..width { @at(start + offset) == @at(start) })
+        and (width == u32(widest) or @at(start + width) != @at(start))
+    }
+  } by {
+    plan.stripe_widths_mean(result.plan, @plan, u32(widest), stripe.index)
+  }
+
+  Stream {
+    plan: Frozen.of(:stripe_widths(@plan, u32(widest))),
+    largest: u32(widest),
+    may_have_zero: false,
+  }
+}
+
+// No call makes a stream of counts with a 0. But a claim on Stream can't depend on T, so the
+// proofs learn that from this check.
+fn as_lengths(lengths: Stream<Count>) -> Frozen<Plan> {
+  require not lengths.may_have_zero
+
+  lengths.plan
 }
 
 // Compiles a stream. `max_bytes` limits its code, its cycles and one reader's state together.
@@ -119,3 +240,18 @@ pub fn find_repeat(machine: Machine, max_steps: Int) -> Outcome {
 
 // Gathers neighboring threads of one color into stripes, which is how a warp is written down.
 pub fn stripes_of(threads: [Color]) -> List<Stripe> { repeat.stripes_of(threads) }
+
+// The claims above are written in terms of these definitions, which are never compiled.
+
+// The stream's value at any position, counting from 0.
+pub spec fn Stream.at(self, index: Int) -> u32 { @plan.at(index) }
+
+// Where a piece starts, if the values are lengths. It's the sum of the lengths before it.
+pub spec fn Stream.start(self, piece: Int) -> Int { @plan.total(piece) }
+
+// A thread's place in a stream that's cut into pieces. Both numbers count from 0.
+pub spec data Place { piece: Int, offset: Int }
+
+pub spec fn Stream.has(self, place: Place) -> Bool {
+  place.piece >= 0 and 0 <= place.offset < @at(place.piece)
+}
