@@ -2,8 +2,11 @@
 //
 // Each use of a stream gets its own code and registers. That's what keeps two uses in one design
 // from disturbing each other, and it lets each instruction know its successor in advance.
+import ./layout { Extent, Node }
 import ./machine { Address, Instruction, Program, Register }
 import ./plan { Plan }
+
+part proofs/compiler
 
 // The machine would take more memory than `compile` was allowed to use.
 pub data TooLarge { max_bytes: u32 }
@@ -31,9 +34,26 @@ type Compiler {
 }
 
 pub fn compile(plan: Frozen<Plan>, max_bytes: u32) -> Program {
+  spec root = layout.root(plan)
+  claim fails == (root.end().bytes() > max_bytes)
+  claim if succeeds {
+    layout.is_compiled(result, root) and layout.extent_of(result) == root.end()
+  }
+
   var compiler = Compiler { max_bytes }
   _ = compiler.add_stream(plan, machine.done)  // The first address is `machine.entry`.
-  while compiler.jobs.pop() is some(job) { compiler.write(job) }
+  spec var waiting: List<Node> = [root]
+  spec var before = compiler
+  while compiler.jobs.pop() is some(job) {
+    invariant identical(before, compiler) and compiler.max_bytes == max_bytes
+    invariant compiler.is_waiting_for(waiting, root) and compiler.would_finish(waiting, root)
+
+    spec popped = compiler
+    compiler.write(job)
+    proof job_is_done(before, popped, compiler, waiting, root)
+    spec waiting = after_job(waiting)
+    spec before = compiler
+  }
 
   Program {
     code: compiler.code.map(slot => slot else panic("each job fills the addresses that it holds")),
@@ -43,6 +63,17 @@ pub fn compile(plan: Frozen<Plan>, max_bytes: u32) -> Program {
 }
 
 fn Compiler.write(edit self, job: Job) {
+  spec node = job.node((old self).extent())
+  proved require @is_charged(), @is_free(job.entry)
+  claim fails == (node.own_end().bytes() > @max_bytes)
+  claim if succeeds {
+    @has_added(node, old self) and @has_queued_parts(node, old self)
+  }
+
+  claim every program: Program {
+    if succeeds and @leads_to(program) { layout.is_written(program, node) }
+  }
+
   Job { plan, entry, next } = job
   match plan {
     :cycle(values) => {
@@ -61,7 +92,12 @@ fn Compiler.write(edit self, job: Job) {
     }
     :interleave(sources, piece_lengths) => {
       start = u32(@code.size)
-      for source in sources { _ = @add_stream(source, next) }
+      for count, source in sources {
+        invariant @has_added_sources(old self, sources[..count], next)
+
+        _ = @add_stream(source, next)
+      }
+
       end = u32(@code.size)
       turn = @add_rotor(end)
       if piece_lengths is some(lengths) {

@@ -3,6 +3,7 @@
 // To pull a thread, a reader starts at `entry` and runs until it reaches `done`. One value, the
 // thread, is passed from each instruction to the next. Each instruction names its successor, so
 // there are no calls or jumps, and all that lasts between pulls is a fixed list of words.
+import ./layout
 
 pub type Color = u32
 pub type Address = u32   // A position in the code.
@@ -168,6 +169,9 @@ inline fn weight(register: Register) -> u64 {
 }
 
 // The rest is only for claims.
+
+// The size of the code, the cycles and one reader's words.
+pub spec fn Machine.bytes(self) -> Int { layout.extent_of(@program).bytes() }
 
 // What a call of `next` gives, as a value.
 pub data Pulled { thread: Color, reader: Reader }

@@ -6,6 +6,7 @@
 pub module
 
 import ./compiler
+import ./layout
 import ./machine
 import ./plan { Plan, Position }
 import ./repeat
@@ -223,6 +224,9 @@ fn as_lengths(lengths: Stream<Count>) -> Frozen<Plan> {
 // Compiles a stream. `max_bytes` limits its code, its cycles and one reader's state together.
 pub fn compile(stream: Stream<Color>, max_bytes: u32 = default_max_bytes) -> Machine
     fails TooLarge {
+  claim fails == (stream.bytes() > max_bytes)
+  claim if succeeds { result.bytes() == stream.bytes() }
+
   machine.load(compiler.compile(stream.plan, max_bytes))
 }
 
@@ -248,6 +252,9 @@ pub spec fn Stream.at(self, index: Int) -> u32 { @plan.at(index) }
 
 // Where a piece starts, if the values are lengths. It's the sum of the lengths before it.
 pub spec fn Stream.start(self, piece: Int) -> Int { @plan.total(piece) }
+
+// What its machine would take.
+pub spec fn Stream.bytes(self) -> Int { layout.root(@plan).end().bytes() }
 
 // A thread's place in a stream that's cut into pieces. Both numbers count from 0.
 pub spec data Place { piece: Int, offset: Int }
