@@ -4,6 +4,10 @@
 // thread, is passed from each instruction to the next. Each instruction names its successor, so
 // there are no calls or jumps, and all that lasts between pulls is a fixed list of words.
 import ./layout
+import ./plan { Plan, Position }
+import ./run { Run, Snapshot }
+
+part proofs/machine
 
 pub type Color = u32
 pub type Address = u32   // A position in the code.
@@ -39,54 +43,103 @@ pub type Instruction =
 pub data Program { code: List<Instruction>, values: List<u32>, first_words: List<u32> }
 
 // A compiled stream. It never changes, and all of its readers share it.
-pub type Machine { program: Frozen<Program> }
+pub type Machine { program: Frozen<Program>, plan: ProofOnly<Plan> }
+  claim run.is_runnable(@program, layout.root(@plan))
 
 // A position in a stream. A copy of a reader goes on from the same place by itself.
-pub type Reader { program: Frozen<Program>, state: State }
+pub type Reader {
+  machine: Machine,
+  state: State,
+  position: ProofOnly<Position>,  // How many threads it has pulled.
+}
+  claim @position.index >= 0 and @state.words == @machine.words_after(@position.index)
 
 // The fingerprint is a weighted sum of how far each word is from its first value. Nearly all states
 // that differ have different ones, so comparing them seldom has to read the words.
 type State { fingerprint: u64 = 0, words: List<u32> }
 
-pub fn load(take program: Program) -> Machine { Machine { program: Frozen.of(program) } }
+pub fn load(take program: Program, take plan: ProofOnly<Plan>) -> Machine {
+  proved require run.is_runnable(program, layout.root(plan))
+
+  Machine { program: Frozen.of(program), plan }
+}
 
 // Returns a reader at the stream's first thread.
 pub fn Machine.reader(self) -> Reader {
-  Reader { program: @program, state: State { words: @program.first_words } }
+  claim result.is_at(self, 0)
+
+  Reader {
+    machine: self,
+    state: State { words: @program.first_words },
+    position: proof_only(Position { index: 0 }),
+  }
 }
 
 // Pulls one thread.
 pub inline fn Reader.next(edit self) -> Color {
+  claim result == (old self).upcoming(0) and @is_ahead_of(old self, 1)
+  claim terminates
+  claim never panics
   claim never allocates
 
+  spec pull = @machine.pull(@position.index)
+  spec steps = @machine.steps_in(@position.index)
+  spec var time = 0
   var at = entry, thread: u32 = 0
-  while at != done { at = @state.execute(@program, at, edit thread) }
+  while at != done {
+    invariant 0 <= time <= steps and @state.is_snapshot(pull.after(time), at, thread)
+    decreases steps - time
+
+    proof run.is_underway(pull, time, steps)
+    at = @state.execute(@machine.program, at, edit thread)
+    spec time += 1
+  }
+
+  proof run.is_underway(pull, time, steps)
+  @position = proof_only(Position { index: @position.index + 1 })
   thread
 }
 
 // Pulls the next `count` threads.
 pub fn Reader.read(edit self, count: Size) -> List<Color> {
+  claim result.size == count and @is_ahead_of(old self, count)
+  claim every offset, thread in result { thread == (old self).upcoming(offset) }
+
   var threads = List<Color>()
   for _ in 0..count { threads.push(@next()) }
   threads
 }
 
-// Passes over one thread, and pays a step for each instruction. If the steps run out, it returns
-// false partway through a pull, and the reader mustn't be used again.
-internal fn Reader.skip_within(edit self, edit steps_left: Int) -> Bool {
-  claim if result { 0 <= steps_left < old steps_left }
-  claim terminates
-
-  var at = entry, thread: u32 = 0
-  while at != done {
-    decreases max(steps_left, 0)
-
-    if steps_left <= 0 { return false }
-    steps_left -= 1
-    at = @state.execute(@program, at, edit thread)
+// Passes over one thread, and pays a step for each instruction. If the steps run out partway
+// through the pull, the reader is lost.
+internal fn Reader.skip_within(take self, edit steps_left: Int) -> Reader? {
+  spec steps = (old @machine).steps_in(old @position.index)
+  claim (result is none) == (old steps_left < steps)
+  claim if result is some(reader) {
+    reader.is_ahead_of(self, 1) and steps_left == old steps_left - steps
   }
 
-  true
+  claim if result is not none { 0 <= steps_left < old steps_left }
+  claim terminates
+
+  spec pull = @machine.pull(@position.index)
+  var at = entry, thread: u32 = 0
+  while at != done {
+    spec time = old steps_left - steps_left
+
+    invariant 0 <= time <= steps and @state.is_snapshot(pull.after(time), at, thread)
+    invariant time == 0 or steps_left >= 0
+    decreases max(steps_left, 0)
+
+    proof run.is_underway(pull, old steps_left - steps_left, steps)
+    if steps_left <= 0 { return none }
+    steps_left -= 1
+    at = @state.execute(@machine.program, at, edit thread)
+  }
+
+  proof run.is_underway(pull, old steps_left - steps_left, steps)
+  @position = proof_only(Position { index: @position.index + 1 })
+  self
 }
 
 // If two readers of one machine have the same state, they'll give the same threads from now on.
@@ -96,6 +149,11 @@ internal fn Reader.has_state_of(self, other: Reader) -> Bool {
 
 // Runs one instruction, and returns the address of the next.
 inline fn State.execute(edit self, program: Program, at: Address, edit thread: u32) -> Address {
+  spec stepped = Snapshot { at, thread: old thread, words: old @words }.step(program)
+  proved require stepped is not none and @words.size <= 0xffff_ffff
+  claim stepped is some(after) and @is_snapshot(after, result, thread)
+  claim never panics
+
   match program.code[at] {
     :cycle(position, start, end, next) => {
       thread = program.values[@rotate(position, start, end)]
@@ -173,22 +231,52 @@ inline fn weight(register: Register) -> u64 {
 // The size of the code, the cycles and one reader's words.
 pub spec fn Machine.bytes(self) -> Int { layout.extent_of(@program).bytes() }
 
-// What a call of `next` gives, as a value.
-pub data Pulled { thread: Color, reader: Reader }
+// The machine's stream, which is what its plan means.
+pub spec fn Machine.thread(self, index: Int) -> Color { @plan.at(index) }
 
-pub fn pulled(take reader: Reader) -> Pulled? {
-  thread = reader.next()
-  Pulled { thread, reader }
+// Whether this reads that machine, and has pulled `count` threads.
+pub spec fn Reader.is_at(self, machine: Machine, count: Int) -> Bool {
+  identical(@machine, machine) and @position.index == count
 }
 
-// A new reader, after it has pulled `count` threads. It's none if one of those pulls doesn't
-// return.
-pub spec fn Machine.reader_after(self, count: Int) -> Reader? {
-  decreases max(count, 0)
-
-  if count <= 0 { return @reader() }
-  pulled(try @reader_after(count - 1))?.reader
+pub spec fn Reader.is_ahead_of(self, other: Reader, count: Int) -> Bool {
+  @is_at(other.machine, other.position.index + count)
 }
 
-// The machine's stream: what a new reader's `next` returns, after `index` earlier calls.
-pub spec fn Machine.thread(self, index: Int) -> Color? { pulled(try @reader_after(index))?.thread }
+// The thread that's `offset` places after the reader's own position.
+pub spec fn Reader.upcoming(self, offset: Int) -> Color {
+  @machine.thread(@position.index + offset)
+}
+
+// A reader's words, once it has pulled `count` threads.
+pub spec fn Machine.words_after(self, count: Int) -> List<u32> {
+  opaque
+
+  claim result.size == @program.first_words.size
+  claim run.is_at(layout.root(@plan), result, max(count, 0))
+  decreases (max(count, 0), 0)
+
+  run.starts_at_zero(@program, layout.root(@plan))
+  if count <= 0 { @program.first_words } else { @pull(count - 1).after(@steps_in(count - 1)).words }
+}
+
+// The pull that gives the thread at `index`.
+spec fn Machine.pull(self, index: Int) -> Run {
+  decreases (max(index, 0), 1)
+
+  Run { program: @program, words: @words_after(index) }
+}
+
+// How many instructions that pull runs before it's done.
+pub spec fn Machine.steps_in(self, index: Int) -> Int {
+  opaque
+
+  require index >= 0
+  claim result > 0 and @pull(index).after(result).at == done
+  claim @pull(index).after(result).thread == @thread(index)
+  claim @pull(index).after(result).words.size == @program.first_words.size
+  claim run.is_at(layout.root(@plan), @pull(index).after(result).words, index + 1)
+  decreases (index, 2)
+
+  run.pull(@pull(index), layout.root(@plan), 0, index)
+}

@@ -9,8 +9,8 @@ test "a fingerprint depends on the words, and not on how they came to be" (write
 }
 
 test "states with one fingerprint and different words aren't the same" {
-  reader = load(Program { code: [], values: [], first_words: [1] }).reader()
-  expect not reader.has_state_of(Reader { ..reader, state: State { words: [2] } })
+  reader = compile(colors([7, 8])).reader()
+  expect not reader.has_state_of(Reader { ..reader, state: State { words: [0] } })
 }
 
 // How many threads go by before a machine's state starts to loop, and how many are in the loop.

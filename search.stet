@@ -1,5 +1,5 @@
 // Finds where a machine's state comes around, by Brent's method.
-import ./machine { Color, Machine }
+import ./machine { Color, Machine, same_words_pull_alike }
 import ./plan { Position }
 import ./repeat { Loop, Repeat }
 
@@ -28,9 +28,10 @@ fn find_loop_size(machine: Machine, max_steps: Int) -> Int? {
 
   var tortoise = machine.reader(), hare = machine.reader()
   var steps_left = max_steps, distance = 0, patience = 1
-  while hare.skip_within(edit steps_left) {
-    decreases steps_left
+  loop {
+    decreases max(steps_left, 0)
 
+    hare = hare.skip_within(edit steps_left) else return none
     distance += 1
     if hare.has_state_of(tortoise) { return distance }
     if distance == patience {
@@ -39,8 +40,6 @@ fn find_loop_size(machine: Machine, max_steps: Int) -> Int? {
       patience *= 2
     }
   }
-
-  none
 }
 
 // Returns the threads up to the end of the first loop, and where that loop starts. It's where two
@@ -48,14 +47,13 @@ fn find_loop_size(machine: Machine, max_steps: Int) -> Int? {
 fn read_first_loop(machine: Machine, loop_size: Size) -> (List<Color>, Size) {
   claim result.0.size == result.1 + loop_size
   claim every at, thread in result.0 { machine.thread(at) == thread }
-  claim identical(machine.reader_after(result.1), machine.reader_after(result.0.size))
+  claim machine.words_after(result.1) == machine.words_after(result.0.size)
 
   var behind = machine.reader(), ahead = machine.reader(), threads = List<Color>()
   for _ in 0..loop_size { threads.push(ahead.next()) }
 
   while not ahead.has_state_of(behind) {
-    invariant identical(machine.reader_after(threads.size), some(ahead))
-    invariant identical(machine.reader_after(threads.size - loop_size), some(behind))
+    invariant ahead.is_at(machine, threads.size) and behind.is_at(machine, threads.size - loop_size)
 
     _ = behind.next()
     threads.push(ahead.next())

@@ -224,10 +224,14 @@ fn as_lengths(lengths: Stream<Count>) -> Frozen<Plan> {
 // Compiles a stream. `max_bytes` limits its code, its cycles and one reader's state together.
 pub fn compile(stream: Stream<Color>, max_bytes: u32 = default_max_bytes) -> Machine
     fails TooLarge {
+  claim every at: Position {
+    if succeeds { result.thread(at.index) == stream.at(at.index) }
+  }
+
   claim fails == (stream.bytes() > max_bytes)
   claim if succeeds { result.bytes() == stream.bytes() }
 
-  machine.load(compiler.compile(stream.plan, max_bytes))
+  machine.load(compiler.compile(stream.plan, max_bytes), proof_only(stream.plan))
 }
 
 // Finds a stream's shortest repeat, and the shortest lead-in before it. The search runs at most

@@ -293,3 +293,20 @@ spec fn Visit.measure(self, source: Plan, widest: Int, count: Int) -> Visit {
   measured = @pull(0).step()
   if @word(1) == @node.plan.at(count) { measured } else { measured.measure(source, widest, count) }
 }
+
+// Until a run is done, it has an instruction that it can run. So it's done only once.
+pub proof fn is_underway(run: Run, time: Int, end: Int) {
+  require 0 <= time <= end, run.after(end).at == machine.done, run.program.code.size <= machine.done
+  claim (run.after(time).at == machine.done) == (time == end)
+  claim if time < end {
+    identical(run.after(time).step(run.program), some(run.after(time + 1)))
+  }
+
+  claim run.after(time).at != stuck
+  decreases end - time
+
+  if time < end {
+    is_underway(run, time + 1, end)
+    unfold run.after(time + 1)
+  }
+}

@@ -4,16 +4,26 @@ part of search
 // The loop holds the machine's first threads, and the state at its end is the one at its start.
 spec fn is_recorded(machine: Machine, stream: Loop) -> Bool {
   stream.is_valid()
-    and identical(machine.reader_after(stream.start), machine.reader_after(stream.threads.size))
+    and machine.words_after(stream.start) == machine.words_after(stream.threads.size)
     and every at, thread in stream.threads { machine.thread(at) == thread }
 }
 
-proof fn states_repeat(machine: Machine, stream: Loop, index: Int) {
-  require is_recorded(machine, stream), index >= stream.start
-  claim identical(machine.reader_after(index), machine.reader_after(index + stream.size()))
+// The state after `start` threads is the one that comes `size` threads later.
+spec fn comes_around(machine: Machine, start: Int, size: Int) -> Bool {
+  start >= 0 and size > 0 and machine.words_after(start) == machine.words_after(start + size)
+}
+
+proof fn states_repeat(machine: Machine, start: Int, size: Int, index: Int) {
+  require comes_around(machine, start, size), index >= start
+  claim comes_around(machine, index, size) and machine.thread(index) == machine.thread(index + size)
   decreases index
 
-  if index > stream.start { states_repeat(machine, stream, index - 1) }
+  if index > start {
+    states_repeat(machine, start, size, index - 1)
+    same_words_pull_alike(machine, index - 1, index - 1 + size)
+  }
+
+  same_words_pull_alike(machine, index, index + size)
 }
 
 proof fn threads_agree(machine: Machine, stream: Loop, index: Int) {
@@ -23,7 +33,7 @@ proof fn threads_agree(machine: Machine, stream: Loop, index: Int) {
 
   if index >= stream.threads.size {
     threads_agree(machine, stream, index - stream.size())
-    states_repeat(machine, stream, index - stream.size())
+    states_repeat(machine, stream.start, stream.size(), index - stream.size())
   }
 }
 
