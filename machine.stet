@@ -53,6 +53,7 @@ pub type Reader {
   position: ProofOnly<Position>,  // How many threads it has pulled.
 }
   claim @position.index >= 0 and @state.words == @machine.words_after(@position.index)
+  claim @state.origin() == wrapped(weighted_sum(@machine.program.first_words))
 
 // The fingerprint is a weighted sum of how far each word is from its first value. Nearly all states
 // that differ have different ones, so comparing them seldom has to read the words.
@@ -88,6 +89,7 @@ pub inline fn Reader.next(edit self) -> Color {
   var at = entry, thread: u32 = 0
   while at != done {
     invariant 0 <= time <= steps and @state.is_snapshot(pull.after(time), at, thread)
+    invariant @state.origin() == (old @state).origin()
     decreases steps - time
 
     proof run.is_underway(pull, time, steps)
@@ -128,6 +130,7 @@ internal fn Reader.skip_within(take self, edit steps_left: Int) -> Reader? {
     spec time = old steps_left - steps_left
 
     invariant 0 <= time <= steps and @state.is_snapshot(pull.after(time), at, thread)
+    invariant @state.origin() == (old @state).origin()
     invariant time == 0 or steps_left >= 0
     decreases max(steps_left, 0)
 
@@ -144,6 +147,8 @@ internal fn Reader.skip_within(take self, edit steps_left: Int) -> Reader? {
 
 // If two readers of one machine have the same state, they'll give the same threads from now on.
 internal fn Reader.has_state_of(self, other: Reader) -> Bool {
+  claim if identical(@machine, other.machine) { result == (@state.words == other.state.words) }
+
   @state.fingerprint == other.state.fingerprint and @state.words == other.state.words
 }
 
@@ -152,6 +157,7 @@ inline fn State.execute(edit self, program: Program, at: Address, edit thread: u
   spec stepped = Snapshot { at, thread: old thread, words: old @words }.step(program)
   proved require stepped is not none and @words.size <= 0xffff_ffff
   claim stepped is some(after) and @is_snapshot(after, result, thread)
+  claim @origin() == (old self).origin()
   claim never panics
 
   match program.code[at] {
@@ -216,6 +222,11 @@ inline fn State.rotate(edit self, register: Register, start: u32, end: u32) -> u
 
 // Every change goes through here. If one missed the fingerprint, equal states could seem to differ.
 inline fn State.write(edit self, register: Register, value: u32) {
+  proved require register < @words.size <= 0xffff_ffff
+  claim @words == (old @words).with_item_at(register, value)
+  claim @origin() == (old self).origin() by { origin_is_kept(old self, self, register, value) }
+  claim never panics
+
   @fingerprint = @fingerprint +% (u64(value) -% u64(@words[register])) *% weight(register)
   @words[register] = value
 }

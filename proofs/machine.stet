@@ -18,3 +18,43 @@ pub proof fn same_words_pull_alike(machine: Machine, a: Int, b: Int) {
   prove identical(machine.pull(a), machine.pull(b))
   run.is_underway(machine.pull(a), min(first, second), max(first, second))
 }
+
+spec fn wrapped(number: Int) -> Int { number.floor_mod(1 << 64) }
+
+spec fn weighted_sum(words: [u32]) -> Int {
+  if words.is_empty() { return 0 }
+  last = words.size - 1
+  weighted_sum(words[..last]) + words[last] * weight(u32.wrap(last))
+}
+
+proof fn one_word_changes(words: [u32], register: u32, value: u32) {
+  require register < words.size <= 0xffff_ffff
+  claim weighted_sum(words.with_item_at(register, value))
+    == weighted_sum(words) + (value - words[register]) * weight(register)
+  decreases words.size
+
+  if register < words.size - 1 { one_word_changes(words[..words.size - 1], register, value) }
+}
+
+// The weighted sum of the first words, worked back from the fingerprint. No write changes it, so
+// two states of one machine that have the same words have the same fingerprint.
+spec fn State.origin(self) -> Int {
+  opaque
+
+  wrapped(weighted_sum(@words) - @fingerprint)
+}
+
+proof fn origin_is_kept(before: State, after: State, register: u32, value: u32) {
+  require register < before.words.size <= 0xffff_ffff
+  require after.words == before.words.with_item_at(register, value)
+  require after.fingerprint
+    == before.fingerprint +% (u64(value) -% u64(before.words[register])) *% weight(register)
+  claim after.origin() == before.origin()
+
+  one_word_changes(before.words, register, value)
+  wrapping_adds_up(before.fingerprint, value, before.words[register], weight(register))
+}
+
+proof fn wrapping_adds_up(sum: u64, new: u64, was: u64, factor: u64) {
+  claim sum +% (new -% was) *% factor == wrapped(sum + (new - was) * factor)
+}
