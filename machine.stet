@@ -259,6 +259,11 @@ pub spec fn Reader.upcoming(self, offset: Int) -> Color {
   @machine.thread(@position.index + offset)
 }
 
+// How many instructions it takes to pull the first `count` threads.
+pub spec fn Machine.steps_for(self, count: Int) -> Int {
+  if count <= 0 { 0 } else { @steps_for(count - 1) + @steps_in(count - 1) }
+}
+
 // A reader's words, once it has pulled `count` threads.
 pub spec fn Machine.words_after(self, count: Int) -> List<u32> {
   opaque

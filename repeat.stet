@@ -44,6 +44,7 @@ pub fn shortest(take threads: List<Color>, loop_start: Size) -> Repeat {
   }
 
   claim result.is_counted()
+  claim result.lead_in.size <= loop_start and result.threads.size <= stream.size()
 
   period = shortest_period(threads, loop_start)
   var start = loop_start

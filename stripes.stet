@@ -242,6 +242,9 @@ pub fn find_repeat(machine: Machine, max_steps: Int) -> Outcome {
   claim if result is :found(found) { search.reproduces(found, machine) }
   claim if result is :found(found) { search.is_shortest(found, machine) }
   claim if result is :found(found) { found.is_counted() }
+  claim if search.budget_is_enough(machine, max_steps) { result is :found(_) }
+  claim if result is :found(found) { search.is_within_budget(found, machine, max_steps) }
+  claim terminates
 
   search.find_repeat(machine, max_steps)
 }

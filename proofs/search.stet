@@ -1,4 +1,4 @@
-// Why a state that comes around means that the threads do too, forever.
+// Why a state that comes around means that the threads do too, forever, and how soon it's seen.
 part of search
 
 // The loop holds the machine's first threads, and the state at its end is the one at its start.
@@ -8,22 +8,18 @@ spec fn is_recorded(machine: Machine, stream: Loop) -> Bool {
     and every at, thread in stream.threads { machine.thread(at) == thread }
 }
 
-// The state after `start` threads is the one that comes `size` threads later.
-spec fn comes_around(machine: Machine, start: Int, size: Int) -> Bool {
-  start >= 0 and size > 0 and machine.words_after(start) == machine.words_after(start + size)
-}
-
-proof fn states_repeat(machine: Machine, start: Int, size: Int, index: Int) {
-  require comes_around(machine, start, size), index >= start
-  claim comes_around(machine, index, size) and machine.thread(index) == machine.thread(index + size)
+proof fn states_repeat(machine: Machine, states: StateLoop, index: Int) {
+  require comes_around(machine, states), index >= states.lead_in
+  claim machine.words_after(index) == machine.words_after(index + states.size)
+  claim machine.thread(index) == machine.thread(index + states.size)
   decreases index
 
-  if index > start {
-    states_repeat(machine, start, size, index - 1)
-    same_words_pull_alike(machine, index - 1, index - 1 + size)
+  if index > states.lead_in {
+    states_repeat(machine, states, index - 1)
+    same_words_pull_alike(machine, index - 1, index - 1 + states.size)
   }
 
-  same_words_pull_alike(machine, index, index + size)
+  same_words_pull_alike(machine, index, index + states.size)
 }
 
 proof fn threads_agree(machine: Machine, stream: Loop, index: Int) {
@@ -33,7 +29,11 @@ proof fn threads_agree(machine: Machine, stream: Loop, index: Int) {
 
   if index >= stream.threads.size {
     threads_agree(machine, stream, index - stream.size())
-    states_repeat(machine, stream.start, stream.size(), index - stream.size())
+    states_repeat(
+      machine,
+      StateLoop { lead_in: stream.start, size: stream.size() },
+      index - stream.size(),
+    )
   }
 }
 
@@ -50,4 +50,60 @@ proof fn loop_is_the_stream(machine: Machine, stream: Loop) {
       if period > 0 and repeats(machine, from, period) { stream.repeats(from, period) }
     }
   }
+}
+
+spec fn Sighting.states(self) -> StateLoop { StateLoop { lead_in: @start.index, size: @size } }
+
+// The tortoise only jumps while it's in the lead-in or its patience is less than the loop. Once
+// it's past the lead-in, the hare is less than a loop ahead of it.
+spec fn is_on_schedule(machine: Machine, patience: Int, distance: Int) -> Bool {
+  0 <= distance < patience and every states: StateLoop {
+    if comes_around(machine, states) {
+      patience <= 2 * max(states.lead_in, states.size)
+        and (patience <= states.lead_in or distance < states.size)
+    }
+  }
+}
+
+proof fn stays_on_schedule(machine: Machine, patience: Int, distance: Int) {
+  require is_on_schedule(machine, patience, distance)
+  claim if machine.words_after(patience - 1) != machine.words_after(patience + distance) {
+    if distance + 1 == patience {
+      is_on_schedule(machine, 2 * patience, 0)
+    } else {
+      is_on_schedule(machine, patience, distance + 1)
+    }
+  }
+
+  prove every states: StateLoop {
+    if comes_around(machine, states) and patience > states.lead_in {
+      machine.words_after(patience - 1) == machine.words_after(patience - 1 + states.size)
+    }
+  } by {
+    states_repeat(machine, states, patience - 1)
+  }
+}
+
+proof fn next_thread_is_covered(machine: Machine, patience: Int, distance: Int, max_steps: Int) {
+  require is_on_schedule(machine, patience, distance)
+  claim if budget_is_enough(machine, max_steps) {
+    machine.steps_for(patience + distance) <= max_steps
+  }
+
+  prove every states: StateLoop {
+    if comes_around(machine, states) {
+      machine.steps_for(patience + distance)
+        <= machine.steps_for(2 * states.lead_in + 3 * states.size)
+    }
+  } by {
+    steps_grow(machine, patience + distance, 2 * states.lead_in + 3 * states.size)
+  }
+}
+
+proof fn steps_grow(machine: Machine, fewer: Int, more: Int) {
+  require fewer <= more
+  claim machine.steps_for(fewer) <= machine.steps_for(more)
+  decreases more - fewer
+
+  if fewer < more { steps_grow(machine, fewer, more - 1) }
 }
