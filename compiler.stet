@@ -40,6 +40,8 @@ pub fn compile(plan: Frozen<Plan>, max_bytes: u32) -> Program {
     layout.is_compiled(result, root) and layout.extent_of(result) == root.end()
   }
 
+  claim terminates
+
   var compiler = Compiler { max_bytes }
   _ = compiler.add_stream(plan, machine.done)  // The first address is `machine.entry`.
   spec var waiting: List<Node> = [root]
@@ -47,6 +49,7 @@ pub fn compile(plan: Frozen<Plan>, max_bytes: u32) -> Program {
   while compiler.jobs.pop() is some(job) {
     invariant identical(before, compiler) and compiler.max_bytes == max_bytes
     invariant compiler.is_waiting_for(waiting, root) and compiler.would_finish(waiting, root)
+    decreases max_bytes - compiler.used_bytes
 
     spec popped = compiler
     compiler.write(job)

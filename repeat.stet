@@ -84,8 +84,12 @@ fn count_colors(threads: [Color]) -> Map<Color, Int> {
 }
 
 pub fn stripes_of(threads: [Color]) -> List<Stripe> {
+  claim are_stripes_of(result, threads)
+
   var stripes = List<Stripe>()
-  for color in threads {
+  for at, color in threads {
+    invariant are_stripes_of(stripes, threads[..at])
+
     if edit stripes.last() is some(stripe) and stripe.color == color {
       stripe.width += 1
     } else {
@@ -162,6 +166,18 @@ pub spec fn are_counts_of(counts: Map<Color, Int>, threads: [Color]) -> Bool {
     counts.has(color) == threads.has(color)
       and (counts.get(color) else 0) == threads.count_of(color)
   }
+}
+
+// The stripes hold just these threads, in order, and each is as wide as it can be.
+pub spec fn are_stripes_of(stripes: [Stripe], threads: [Color]) -> Bool {
+  woven(stripes) == threads
+    and (every stripe in stripes { stripe.width > 0 })
+    and every i in 1..stripes.size { stripes[i - 1].color != stripes[i].color }
+}
+
+spec fn woven(stripes: [Stripe]) -> List<Color> {
+  last = stripes.last() else return []
+  woven(stripes[..stripes.size - 1]) + range_list(0, last.width).map(_ => last.color)
 }
 
 // The stream that runs through `threads`, and goes back to `start` each time it reaches the end.

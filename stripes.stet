@@ -230,6 +230,7 @@ pub fn compile(stream: Stream<Color>, max_bytes: u32 = default_max_bytes) -> Mac
 
   claim fails == (stream.bytes() > max_bytes)
   claim if succeeds { result.bytes() == stream.bytes() }
+  claim terminates
 
   machine.load(compiler.compile(stream.plan, max_bytes), proof_only(stream.plan))
 }
@@ -250,7 +251,11 @@ pub fn find_repeat(machine: Machine, max_steps: Int) -> Outcome {
 }
 
 // Gathers neighboring threads of one color into stripes, which is how a warp is written down.
-pub fn stripes_of(threads: [Color]) -> List<Stripe> { repeat.stripes_of(threads) }
+pub fn stripes_of(threads: [Color]) -> List<Stripe> {
+  claim repeat.are_stripes_of(result, threads)
+
+  repeat.stripes_of(threads)
+}
 
 // The claims above are written in terms of these definitions, which are never compiled.
 
