@@ -130,7 +130,6 @@ internal fn Reader.skip_within(take self, edit steps_left: Int) -> Reader? {
     spec time = old steps_left - steps_left
 
     invariant 0 <= time <= steps and @state.is_snapshot(pull.after(time), at, thread)
-    invariant @state.origin() == (old @state).origin()
     invariant time == 0 or steps_left >= 0
     decreases max(steps_left, 0)
 

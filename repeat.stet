@@ -87,9 +87,7 @@ pub fn stripes_of(threads: [Color]) -> List<Stripe> {
   claim are_stripes_of(result, threads)
 
   var stripes = List<Stripe>()
-  for at, color in threads {
-    invariant are_stripes_of(stripes, threads[..at])
-
+  for color in threads {
     if edit stripes.last() is some(stripe) and stripe.color == color {
       stripe.width += 1
     } else {

@@ -42,9 +42,12 @@ fn find_loop(machine: Machine, max_steps: Int) -> Sighting? {
   loop {
     invariant tortoise.is_at(machine, patience - 1) and hare.is_at(machine, patience - 1 + distance)
     invariant steps_left == max_steps - machine.steps_for(patience - 1 + distance)
+
+    // This is why Brent's method needs no more than the advised budget.
     invariant is_on_schedule(machine, patience, distance)
     decreases max(steps_left, 0)
 
+    // So a budget that's enough can't run out here.
     proof next_thread_is_covered(machine, patience, distance, max_steps)
     proof stays_on_schedule(machine, patience, distance)
     hare = hare.skip_within(edit steps_left) else return none

@@ -15,7 +15,6 @@ pub proof fn same_words_pull_alike(machine: Machine, a: Int, b: Int) {
   claim machine.words_after(a + 1) == machine.words_after(b + 1)
 
   (first, second) = (machine.steps_in(a), machine.steps_in(b))
-  prove identical(machine.pull(a), machine.pull(b))
   run.is_underway(machine.pull(a), min(first, second), max(first, second))
 }
 

@@ -27,6 +27,8 @@ pub proof fn piece_at(lengths: Plan, piece: Int, offset: Int) {
   index = lengths.total(piece) + offset
   found = lengths.piece(index)
   piece_bounds(lengths, index)
+
+  // An earlier piece ends before this position, and a later one starts after it.
   if found < piece { total_grows(lengths, found + 1, piece) }
   if found > piece { total_grows(lengths, piece + 1, found) }
 }
@@ -62,11 +64,6 @@ proof fn share_in_piece(lengths: Plan, count: Int, turn: Int, piece: Int, offset
   }
 }
 
-proof fn turns_differ(count: Int, piece: Int, wait: Int) {
-  require piece >= 0, 0 < wait < count
-  claim around(piece, count) != around(piece + wait, count)
-}
-
 // The stream whose turn comes in `wait` more pieces has given just its earlier turns.
 proof fn share_before_turn(lengths: Plan, count: Int, piece: Int, wait: Int) {
   require lengths.is_positive(), piece >= 0, 0 <= wait < count
@@ -78,7 +75,6 @@ proof fn share_before_turn(lengths: Plan, count: Int, piece: Int, wait: Int) {
     share_in_piece(lengths, count, around(piece + wait, count), piece - 1, lengths.at(piece - 1))
     if wait + 1 < count {
       share_before_turn(lengths, count, piece - 1, wait + 1)
-      turns_differ(count, piece - 1, wait + 1)
     } else {
       share_before_turn(lengths, count, piece - 1, 0)
       around_steps(piece + wait, count)
@@ -109,7 +105,6 @@ pub proof fn interleave_by_pieces(
 
   pieces = or_ones(lengths)
   piece_at(pieces, piece, offset)
-  around_steps(piece, sources.size)
   share_before_turn(pieces, sources.size, piece, 0)
   share_in_piece(pieces, sources.size, around(piece, sources.size), piece, offset)
 }
@@ -140,10 +135,7 @@ proof fn pairs_add_up(lengths: Plan, keep: Plan, drop: Plan, pair: Int) {
   claim lengths.total(2 * pair) == keep.total(pair) + drop.total(pair)
   decreases pair
 
-  if pair > 0 {
-    pairs_add_up(lengths, keep, drop, pair - 1)
-    prove lengths.total(2 * pair - 1) == lengths.total(2 * pair - 2) + keep.at(pair - 1)
-  }
+  if pair > 0 { pairs_add_up(lengths, keep, drop, pair - 1) }
 
   if lengths is :interleave(sources, _) {
     interleave_by_threads(lengths, sources, 2 * pair)

@@ -305,8 +305,5 @@ pub proof fn is_underway(run: Run, time: Int, end: Int) {
   claim run.after(time).at != stuck
   decreases end - time
 
-  if time < end {
-    is_underway(run, time + 1, end)
-    unfold run.after(time + 1)
-  }
+  if time < end { is_underway(run, time + 1, end) }
 }

@@ -129,8 +129,6 @@ proof fn is_undisturbed(node: Node, before: [u32], after: [u32], count: Int) {
   claim is_at(node, after, count)
   decreases node.plan.call_count()
 
-  unfold is_at(node, before, count)
-  prove own_words_are_at(node, after, count)
   prove every part in 0..node.part_count() {
     is_at(node.part(part), after, taken(node.plan, part, count))
   } by {
@@ -159,13 +157,9 @@ pub proof fn starts_at_zero(program: Program, node: Node) {
   claim is_at(node, program.first_words, 0)
   decreases node.plan.call_count()
 
-  unfold is_compiled(program, node)
-  unfold layout.is_written(program, node)
-  prove own_words_are_at(node, program.first_words, 0)
   prove every part in 0..node.part_count() {
     is_at(node.part(part), program.first_words, taken(node.plan, part, 0))
   } by {
-    prove taken(node.plan, part, 0) == 0
     part_is_runnable(program, node, part)
     starts_at_zero(program, node.part(part))
   }
