@@ -35,10 +35,10 @@ pub fn shortest(take threads: List<Color>, loop_start: Size) -> Repeat {
     if at.index >= 0 { result.unrolled(at.index) == stream.thread(at.index) }
   }
 
-  claim every from: Size {
-    every size: Size {
-      if size > 0 and stream.repeats(from, size) {
-        size >= result.threads.size and from >= result.lead_in.size
+  claim every from: Position {
+    every size: Position {
+      if from.index >= 0 and size.index > 0 and stream.repeats(from.index, size.index) {
+        size.index >= result.threads.size and from.index >= result.lead_in.size
       }
     }
   }
@@ -50,12 +50,14 @@ pub fn shortest(take threads: List<Color>, loop_start: Size) -> Repeat {
   var start = loop_start
   while start > 0 and threads[start - 1] == threads[start - 1 + period] { start -= 1 }
 
-  prove every from: Size {
-    every size: Size {
-      if size > 0 and stream.repeats(from, size) { size >= period and from >= start }
+  prove every from: Position {
+    every size: Position {
+      if from.index >= 0 and size.index > 0 and stream.repeats(from.index, size.index) {
+        size.index >= period and from.index >= start
+      }
     }
   } by {
-    nothing_is_shorter(stream, start, period, from, size)
+    nothing_is_shorter(stream, start, period, from.index, size.index)
   }
 
   prove every at: Position {

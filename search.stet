@@ -25,7 +25,7 @@ pub fn find_repeat(machine: Machine, max_steps: Int) -> Outcome {
   :found(repeat.shortest(threads, loop_start))
 }
 
-// Returns how many threads it takes the state to come around, or none if the steps run out first.
+// Returns a state that comes around and how long it takes, or none if the steps run out first.
 // The tortoise waits for the hare to come back to it, and jumps to the hare after 1, 2, 4, ...
 // threads. Only those two states are kept, however long the search takes.
 fn find_loop(machine: Machine, max_steps: Int) -> Sighting? {
@@ -101,10 +101,10 @@ pub spec fn reproduces(found: Repeat, machine: Machine) -> Bool {
 
 // However else the stream repeats, neither that repeat nor its lead-in is shorter.
 pub spec fn is_shortest(found: Repeat, machine: Machine) -> Bool {
-  every from: Size {
-    every period: Size {
-      if period > 0 and repeats(machine, from, period) {
-        period >= found.threads.size and from >= found.lead_in.size
+  every from: Position {
+    every period: Position {
+      if from.index >= 0 and period.index > 0 and repeats(machine, from.index, period.index) {
+        period.index >= found.threads.size and from.index >= found.lead_in.size
       }
     }
   }

@@ -45,9 +45,11 @@ proof fn loop_is_the_stream(machine: Machine, stream: Loop) {
     threads_agree(machine, stream, at.index)
   }
 
-  claim every from: Size {
-    every period: Size {
-      if period > 0 and repeats(machine, from, period) { stream.repeats(from, period) }
+  claim every from: Position {
+    every period: Position {
+      if from.index >= 0 and period.index > 0 and repeats(machine, from.index, period.index) {
+        stream.repeats(from.index, period.index)
+      }
     }
   }
 }
