@@ -26,3 +26,5 @@
 - `thread_counts` lists colors in the order that they first appear in the repeat.
 - The budget covers only the search. Reading out a repeat that was found isn't charged to it.
 - A stream that's used twice in a design counts twice toward `max_bytes`.
+- A reverse or a mirror is charged for the largest count that its lengths were made from, even one
+  that's dropped or never reached. For `stripe_widths`, that's `widest`.

@@ -51,22 +51,46 @@ An empty list, or a count outside 1 to 2^32 - 1, fails with `BadStream`.
 
 The search uses Brent's method to find a state that comes around, and keeps only two states while it does. The threads between the two visits are then reduced to the shortest repeat that can be seen. A step is one instruction, and a thread usually takes one or two for each call that it passes through.
 
-The budget has to follow the *state*, which has a lead-in and a loop of its own. Allow the steps for twice the threads in the state's lead-in, plus three times the threads in its loop. Both can be far longer than what's visible: a border of 1,000 threads is in the state's lead-in even if it looks just like the repeat.
+The budget has to follow the *state*, which has a lead-in and a loop of its own. If those are L and P threads long, allow the steps that the stream's first 2L + 3P threads take. Both can be far longer than what's visible: a border of 1,000 threads is in the state's lead-in even if it looks just like the repeat.
 
 In bench/main.stet, a step takes about 4.5 ns, and a repeat of 34 million threads is found and counted in 1.6 s.
 
 ## What's proved
-For any machine and any budget, if `find_repeat` reports a repeat:
-- The lead-in, and then the repeat laid end to end, is what a new reader's `next` gives, at every position, forever. `thread_at` gives the same.
+**The calls.** For any design, at every position:
+- Each call in the table gives the stream that's described there. Its claim in stripes.stet says just how.
+- A compiled machine has that same stream. A reader starts at its first thread, and `next` and `read` give the threads in order. `next` always returns: it never panics, hangs or allocates. So a reversed piece always has room.
+- Readers don't disturb each other. What one gives depends only on how many threads it has pulled, and a copy goes on from the same place.
+- A reader's state never grows.
+
+**The repeat.** If `find_repeat` reports one:
+- The lead-in, and then the repeat laid end to end, is the design's stream at every position, forever. `thread_at` gives the same.
 - The stream has no shorter repeat after any lead-in, and no repeat at all after a shorter lead-in.
 - `thread_counts` has exactly the repeat's colors, each with its number of threads.
 
-It's also proved that the budgeted search ends, and that `next` never allocates.
+**The budget.**
+- With the budget that's advised above, or any larger one, the answer isn't `:unknown`.
+- If the budget runs out before the state has come around once, the answer is `:unknown`. Between those two budgets, the proofs allow either answer.
+- `find_repeat` and `compile` always end.
+
+**The rest.**
+- `colors`, `counts` and `interleave` fail just for an empty list or a count that's out of range.
+- `compile` fails just when the machine would be larger than `max_bytes`. That counts 24 bytes for an instruction, and 4 for a register or a value in a cycle. It leaves out the memory that compiling itself takes.
+- `stripes_of` keeps every thread in order, and makes each stripe as wide as it can be.
+
+Only `next` is proved never to panic. For the other calls, the proofs cover the times that they return or fail, and assume that memory doesn't run out.
+
+The proofs go from the calls to a plan (plan.stet), to the instructions that it's compiled to (layout.stet), to what those do (run.stet), and then to the reader and the search. Their lemmas are in proofs/, and proved.stet has the rules that take several calls.
 
 ## What's only tested
-- That the compiled instructions give the threads that your calls describe. A thousand random designs are compared with a plain model.
-- That a large enough budget does find the repeat, that a small one gives `:unknown`, and that the search stays within it.
-- That readers don't disturb each other. Each owns its state, and they share only code that can't change.
-- `read`, `stripes_of`, and the refusals above.
+- That the calls' claims say what a designer would expect. A thousand random designs, with colors from all of a u32, are compared with a plain model that shares nothing with the claims.
+- That building, compiling and searching don't panic, up to a repeat of ten million threads, a state of 64 MiB, and calls nested 100,000 deep.
+- How much room a reverse or a mirror is given. The proofs show that it's enough, but would allow too much. The default limit is only tested too.
+- The exact step at which `:unknown` turns into an answer, for a few small designs, and that a larger budget never loses an answer.
+- The order of `thread_counts`, and which failure each refusal gives.
 
-Indexes and sums that aren't proved safe are checked at run time, as is that `max_steps` and positions aren't negative.
+Speed is only measured, by the benchmark.
+
+## What's checked at run time
+- That `max_steps` and positions aren't negative.
+- That a stream which is used as widths or lengths was built without a 0. The proofs rely on this check, which no stream that the calls can make should fail.
+- That the compiler filled every address, and any index or sum that isn't proved safe.
