@@ -91,21 +91,4 @@ proof fn next_thread_is_covered(machine: Machine, patience: Int, distance: Int, 
   claim if budget_is_enough(machine, max_steps) {
     machine.steps_for(patience + distance) <= max_steps
   }
-
-  prove every states: StateLoop {
-    if comes_around(machine, states) {
-      machine.steps_for(patience + distance)
-        <= machine.steps_for(2 * states.lead_in + 3 * states.size)
-    }
-  } by {
-    steps_grow(machine, patience + distance, 2 * states.lead_in + 3 * states.size)
-  }
-}
-
-proof fn steps_grow(machine: Machine, fewer: Int, more: Int) {
-  require fewer <= more
-  claim machine.steps_for(fewer) <= machine.steps_for(more)
-  decreases more - fewer
-
-  if fewer < more { steps_grow(machine, fewer, more - 1) }
 }
