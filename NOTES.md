@@ -18,6 +18,7 @@
 4. Two readers of one stream never disturb each other's position, even inside one design.
 5. If the step budget runs out first, I'm told that the repeat is unknown, and never given a guess.
 6. The machine gives the threads that my calls describe, from a state that never grows.
+7. Finding a repeat takes memory for the state and the answer, however long the search runs.
 
 ## Other rules
 - A repeat starts at the earliest thread that it can, even in the middle of a stripe. So its first

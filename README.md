@@ -49,11 +49,11 @@ An empty list, or a count outside 1 to 2^32 - 1, fails with `BadStream`.
 - `find_repeat(machine, max_steps)` returns `:found(repeat)` or `:unknown`. A repeat has `lead_in`, `threads`, `thread_counts` for one repeat, and `thread_at(position)`.
 - `stripes_of(threads)` gathers threads into stripes, each with a color and a width.
 
-The search uses Brent's method to find a state that comes around, and keeps only two states while it does. The threads between the two visits are then reduced to the shortest repeat that can be seen. A step is one instruction, and a thread usually takes one or two for each call that it passes through.
+The search uses Brent's method to find a state that comes around, and keeps only two states while it does. The threads between the two visits are then reduced to the shortest repeat that can be seen. That holds the lead-in and at most two repeats, however long the state's loop is. A step is one instruction, and a thread usually takes one or two for each call that it passes through.
 
 The budget has to follow the *state*, which has a lead-in and a loop of its own. If those are L and P threads long, allow the steps that the stream's first 2L + 3P threads take. Both can be far longer than what's visible: a border of 1,000 threads is in the state's lead-in even if it looks just like the repeat.
 
-In bench/main.stet, a step takes about 4.5 ns, and a repeat of 34 million threads is found and counted in 1.6 s.
+In bench/main.stet, a step takes about 3 ns, and a repeat of 34 million threads is found and counted in about 1 s.
 
 ## What's proved
 **The calls.** For any design, at every position:
@@ -84,6 +84,7 @@ The proofs go from the calls to a plan (plan.stet), to the instructions that it'
 ## What's only tested
 - That the calls' claims say what a designer would expect. A thousand random designs, with colors from all of a u32, are compared with a plain model that shares nothing with the claims.
 - That building, compiling and searching don't panic, up to a repeat of ten million threads, a state of 64 MiB, and calls nested 100,000 deep.
+- The memory that `find_repeat` takes. Random designs are given a long hidden lead-in or loop, and run under a limit that's set by the size of their answer.
 - How much room a reverse or a mirror is given. The proofs show that it's enough, but would allow too much. The default limit is only tested too.
 - The exact step at which `:unknown` turns into an answer, for a few small designs, and that a larger budget never loses an answer.
 - The order of `thread_counts`, and which failure each refusal gives.

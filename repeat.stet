@@ -1,6 +1,6 @@
 // Reduces a repeat to the shortest one that can be seen in the threads. A machine's state often
 // takes longer to come around than its colors do, as it does for the cycle `abab`.
-import ./machine { Color }
+import ./machine { Color, Machine, Reader }
 import ./plan { Position }
 
 part proofs/repeat
@@ -16,6 +16,9 @@ pub type Repeat {
 
 pub data Stripe { color: Color, width: Int }
 
+// A machine's stream, which is known to come around every `size` threads from `start` on.
+pub data Loop { machine: Machine, start: Int, size: Int }
+
 // Returns the stream's thread at any position, counting from 0.
 pub fn Repeat.thread_at(self, position: Int) -> Color {
   require position >= 0
@@ -25,54 +28,36 @@ pub fn Repeat.thread_at(self, position: Int) -> Color {
   @threads[(position - @lead_in.size) % @threads.size]
 }
 
-// Takes the stream that runs through `threads`, and goes back to `loop_start` each time it reaches
-// the end. Returns the same stream, with the shortest repeat and the shortest lead-in.
-pub fn shortest(take threads: List<Color>, loop_start: Size) -> Repeat {
-  require loop_start < threads.size
-  spec stream = Loop { threads: old threads, start: loop_start }
-
-  claim every at: Position {
-    if at.index >= 0 { result.unrolled(at.index) == stream.thread(at.index) }
-  }
-
-  claim every from: Position {
-    every size: Position {
-      if from.index >= 0 and size.index > 0 and stream.repeats(from.index, size.index) {
-        size.index >= result.threads.size and from.index >= result.lead_in.size
-      }
-    }
-  }
-
+// Takes a loop that starts as early as it can, and returns the stream's shortest repeat.
+pub fn shortest(stream: Loop) -> Repeat {
+  proved require stream.is_valid() and stream.starts_earliest()
+  claim reproduces(result, stream.machine)
+  claim is_shortest(result, stream.machine)
   claim result.is_counted()
-  claim result.lead_in.size <= loop_start and result.threads.size <= stream.size()
+  claim result.lead_in.size == stream.start and result.threads.size <= stream.size
 
-  period = shortest_period(threads, loop_start)
-  var start = loop_start
-  while start > 0 and threads[start - 1] == threads[start - 1 + period] { start -= 1 }
+  var reader = stream.machine.reader()
+  lead_in = reader.read(stream.start)
+  threads = read_period(stream, reader)
 
   prove every from: Position {
     every size: Position {
       if from.index >= 0 and size.index > 0 and stream.repeats(from.index, size.index) {
-        size.index >= period and from.index >= start
+        size.index >= threads.size and from.index >= stream.start
       }
     }
   } by {
-    nothing_is_shorter(stream, start, period, from.index, size.index)
+    nothing_is_shorter(stream, threads.size, from.index, size.index)
   }
 
   prove every at: Position {
-    if at.index >= start {
-      stream.thread(at.index) == threads[start + (at.index - start) % period]
+    if at.index >= stream.start {
+      stream.thread(at.index) == threads[(at.index - stream.start) % threads.size]
     }
   } by {
-    falls_back(stream, start, period, at.index)
+    falls_back(stream, threads.size, at.index - stream.start)
   }
 
-  // The repeat can be very long, so it stays in the list that it came in.
-  lead_in = copy threads[..start]
-  threads.truncate(start + period)
-  threads.remove_range(0, start)
-  threads.shrink_to_fit()
   thread_counts = count_colors(threads)
   Repeat { lead_in, threads, thread_counts }
 }
@@ -100,40 +85,78 @@ pub fn stripes_of(threads: [Color]) -> List<Stripe> {
   stripes
 }
 
-// Returns the size of the shortest piece that makes the loop when it's laid end to end.
-fn shortest_period(threads: [Color], loop_start: Size) -> Size {
-  require loop_start < threads.size
-  spec stream = Loop { threads, start: loop_start }
+// Reads once around the loop, and returns the shortest piece that makes it when it's laid end to
+// end. The loop may be far too long to hold, so a thread that fits the period so far isn't kept.
+fn read_period(stream: Loop, take reader: Reader) -> List<Color> {
+  proved require stream.is_valid() and reader.is_at(stream.machine, stream.start)
+  claim stream.begins_with(result) and stream.may_have_period(result.size)
+  claim stream.repeats(stream.start, result.size)
 
-  claim 1 <= result <= threads.size - loop_start and stream.repeats(loop_start, result)
-  claim stream.has_no_period_below(result)
+  var kept = List<Color>(), period = 1
+  for at in 0..stream.size {
+    invariant reader.is_at(stream.machine, stream.start + at) and stream.begins_with(kept)
+    invariant stream.may_have_period(period) and stream.agrees(period, at - period)
 
-  cycle = threads[loop_start..]
-  var period = 1
-  while period < cycle.size {
-    decreases cycle.size - period
+    // The period only grows, so this never holds more than two repeats.
+    invariant min(at, period) <= kept.size <= min(at, 2 * period)
 
-    copies = cycle.size / period
-    if copies * period != cycle.size {
-      // Only a divisor will do, and the next one fits `copies` times at most.
-      proof skip_to_divisor(stream, period, copies, cycle.size.ceil_div(copies))
-      period = cycle.size.ceil_div(copies)
+    thread = reader.next()
+    if at < period {
+      kept.push(thread)
       continue
     }
 
-    mismatch = first_mismatch(cycle, period) else {
-      proof divisor_repeats(stream, period, copies)
-      return period
+    proof falls_back(stream, period, at - period)
+    if thread == kept[at % period] { continue }
+
+    // The period was wrong, but it still gives the threads that were passed over.
+    while kept.size < at {
+      invariant stream.begins_with(kept) and period <= kept.size <= at
+
+      kept.push(kept[kept.size - period])
     }
 
-    // The first mismatch rules out every period up to its position, since any of those would give
-    // an earlier mismatch. That keeps a cycle with many divisors from being read once for each.
-    proof skip_past_mismatch(stream, period, mismatch)
-    period = max(period, mismatch) + 1
+    kept.push(thread)
+    proof skip_past_mismatch(stream, period, at - period)
+    period = next_period(stream, kept, past_mismatch(period, at - period))
   }
 
-  cycle.size
+  proof divisor_repeats(stream, period, stream.size / period)
+  kept.truncate(period)
+  kept.shrink_to_fit()
+  kept
 }
+
+// Returns the first period from `from` on that divides the loop, and fits its first `threads`.
+fn next_period(stream: Loop, threads: [Color], from: Int) -> Int {
+  proved require stream.is_valid() and stream.begins_with(threads)
+  proved require from > 0 and stream.has_no_period_below(from)
+  claim result >= from and stream.may_have_period(result)
+  claim stream.agrees(result, threads.size - result)
+  claim terminates
+
+  var period = from
+  loop {
+    invariant from <= period <= stream.size and stream.has_no_period_below(period)
+    decreases stream.size - period
+
+    copies = stream.size / period
+    if copies * period != stream.size {
+      // Only a divisor will do, and the next one fits `copies` times at most.
+      proof skip_to_divisor(stream, period, copies, stream.size.ceil_div(copies))
+      period = stream.size.ceil_div(copies)
+      continue
+    }
+
+    mismatch = first_mismatch(threads, period) else return period
+    proof skip_past_mismatch(stream, period, mismatch)
+    period = past_mismatch(period, mismatch)
+  }
+}
+
+// A period's first mismatch rules out every period up to its position, since any of those would
+// give an earlier mismatch. That keeps a loop with many divisors from being compared once for each.
+fn past_mismatch(period: Int, mismatch: Int) -> Int { max(period, mismatch) + 1 }
 
 // Returns the position of the first thread that differs from the one `shift` places after it.
 fn first_mismatch(cycle: [Color], shift: Size) -> Size? {
@@ -159,6 +182,33 @@ pub spec fn Repeat.unrolled(self, index: Int) -> Color {
   }
 }
 
+// The lead-in, and then the repeat laid end to end, is the machine's stream at every position.
+pub spec fn reproduces(found: Repeat, machine: Machine) -> Bool {
+  every at: Position {
+    if at.index >= 0 { machine.thread(at.index) == found.unrolled(at.index) }
+  }
+}
+
+// However else the stream repeats, neither that repeat nor its lead-in is shorter.
+pub spec fn is_shortest(found: Repeat, machine: Machine) -> Bool {
+  every from: Position {
+    every period: Position {
+      if from.index >= 0 and period.index > 0 and repeats(machine, from.index, period.index) {
+        period.index >= found.threads.size and from.index >= found.lead_in.size
+      }
+    }
+  }
+}
+
+pub spec fn repeats(machine: Machine, from: Int, period: Int) -> Bool {
+  opaque
+  every at: Position {
+    if at.index >= from {
+      machine.thread(at.index) == machine.thread(at.index + period)
+    }
+  }
+}
+
 pub spec fn Repeat.is_counted(self) -> Bool { are_counts_of(@thread_counts, @threads) }
 
 pub spec fn are_counts_of(counts: Map<Color, Int>, threads: [Color]) -> Bool {
@@ -180,26 +230,28 @@ spec fn woven(stripes: [Stripe]) -> List<Color> {
   woven(stripes[..stripes.size - 1]) + range_list(0, last.width).map(_ => last.color)
 }
 
-// The stream that runs through `threads`, and goes back to `start` each time it reaches the end.
-pub spec data Loop { threads: List<Color>, start: Int }
+pub spec fn Loop.is_valid(self) -> Bool { @start >= 0 and @size > 0 and @repeats(@start, @size) }
 
-pub spec fn Loop.size(self) -> Int { @threads.size - @start }
-
-pub spec fn Loop.is_valid(self) -> Bool { 0 <= @start < @threads.size }
-
-pub spec fn Loop.thread(self, index: Int) -> Color {
-  decreases max(index, 0)
-
-  if index < 0 or not @is_valid() { return 0 }
-  if index < @threads.size { @threads[index] } else { @thread(index - @size()) }
+pub spec fn Loop.starts_earliest(self) -> Bool {
+  @start == 0 or @thread(@start - 1) != @thread(@start - 1 + @size)
 }
 
-// Whether every thread from `from` on is the same as the one `period` places after it.
-pub spec fn Loop.repeats(self, from: Int, period: Int) -> Bool {
-  opaque
-  every at: Position {
-    if at.index >= from { @thread(at.index) == @thread(at.index + period) }
-  }
+spec fn Loop.thread(self, index: Int) -> Color { @machine.thread(index) }
+
+spec fn Loop.repeats(self, from: Int, period: Int) -> Bool { repeats(@machine, from, period) }
+
+spec fn Loop.begins_with(self, threads: [Color]) -> Bool {
+  every at, thread in threads { thread == @thread(@start + at) }
+}
+
+// Whether the loop's first `count` threads are each the same as the one `shift` places after it.
+spec fn Loop.agrees(self, shift: Int, count: Int) -> Bool {
+  every at in 0..count { @thread(@start + at) == @thread(@start + at + shift) }
+}
+
+// It divides the loop's size, and everything shorter is ruled out.
+spec fn Loop.may_have_period(self, period: Int) -> Bool {
+  1 <= period <= @size and @size % period == 0 and @has_no_period_below(period)
 }
 
 spec fn Loop.has_no_period_below(self, limit: Int) -> Bool {

@@ -1,7 +1,7 @@
 // Finds where a machine's state comes around, by Brent's method.
-import ./machine { Color, Machine, same_words_pull_alike }
+import ./machine { Machine, same_words_pull_alike }
 import ./plan { Position }
-import ./repeat { Loop, Repeat }
+import ./repeat { Loop, Repeat, is_shortest, repeats, reproduces }
 
 part proofs/search
 
@@ -20,9 +20,8 @@ pub fn find_repeat(machine: Machine, max_steps: Int) -> Outcome {
   claim terminates
 
   sighting = find_loop(machine, max_steps) else return :unknown
-  (threads, loop_start) = read_first_loop(machine, sighting)
-  proof loop_is_the_stream(machine, Loop { threads, start: loop_start })
-  :found(repeat.shortest(threads, loop_start))
+  start = find_lead_in(machine, sighting)
+  :found(repeat.shortest(Loop { machine, start, size: sighting.size }))
 }
 
 // Returns a state that comes around and how long it takes, or none if the steps run out first.
@@ -64,60 +63,38 @@ fn find_loop(machine: Machine, max_steps: Int) -> Sighting? {
   }
 }
 
-// Returns the threads up to the end of the first loop, and where that loop starts. It's where two
-// readers that are one loop apart first have the same state.
-fn read_first_loop(machine: Machine, sighting: Sighting) -> (List<Color>, Size) {
+// Returns the size of the lead-in that can be seen. It ends at the last thread that differs for two
+// readers that are one loop apart, and none can differ once they have the same state.
+fn find_lead_in(machine: Machine, sighting: Sighting) -> Int {
   proved require comes_around(machine, sighting.states())
-  claim result.0.size == result.1 + sighting.size and result.1 <= sighting.start.index
-  claim every at, thread in result.0 { machine.thread(at) == thread }
-  claim machine.words_after(result.1) == machine.words_after(result.0.size)
+  claim 0 <= result <= sighting.start.index and repeats(machine, result, sighting.size)
+  claim result == 0 or machine.thread(result - 1) != machine.thread(result - 1 + sighting.size)
   claim terminates
 
-  loop_size = sighting.size
-  var behind = machine.reader(), ahead = machine.reader(), threads = List<Color>()
-  for _ in 0..loop_size { threads.push(ahead.next()) }
+  var behind = machine.reader(), ahead = machine.reader()
+  for _ in 0..sighting.size { _ = ahead.next() }
 
+  var position = 0, lead_in = 0
   while not ahead.has_state_of(behind) {
-    invariant ahead.is_at(machine, threads.size) and behind.is_at(machine, threads.size - loop_size)
-    invariant threads.size <= sighting.states().end()
-    decreases sighting.states().end() - threads.size
+    invariant behind.is_at(machine, position) and ahead.is_at(machine, position + sighting.size)
+    invariant 0 <= lead_in <= position <= sighting.start.index
+    invariant every at in lead_in..position {
+      machine.thread(at) == machine.thread(at + sighting.size)
+    }
 
-    _ = behind.next()
-    threads.push(ahead.next())
+    invariant lead_in == 0
+      or machine.thread(lead_in - 1) != machine.thread(lead_in - 1 + sighting.size)
+    decreases sighting.states().lead_in - position
+
+    position += 1
+    if behind.next() != ahead.next() { lead_in = position }
   }
 
-  loop_start = threads.size - loop_size
-  (threads, loop_start)
+  proof threads_repeat(machine, StateLoop { lead_in: position, size: sighting.size }, lead_in)
+  lead_in
 }
 
 // The claims above are written in terms of these definitions, which are never compiled.
-
-// The lead-in, and then the repeat laid end to end, is the machine's stream at every position.
-pub spec fn reproduces(found: Repeat, machine: Machine) -> Bool {
-  every at: Position {
-    if at.index >= 0 { machine.thread(at.index) == found.unrolled(at.index) }
-  }
-}
-
-// However else the stream repeats, neither that repeat nor its lead-in is shorter.
-pub spec fn is_shortest(found: Repeat, machine: Machine) -> Bool {
-  every from: Position {
-    every period: Position {
-      if from.index >= 0 and period.index > 0 and repeats(machine, from.index, period.index) {
-        period.index >= found.threads.size and from.index >= found.lead_in.size
-      }
-    }
-  }
-}
-
-pub spec fn repeats(machine: Machine, from: Int, period: Int) -> Bool {
-  opaque
-  every at: Position {
-    if at.index >= from {
-      machine.thread(at.index) == machine.thread(at.index + period)
-    }
-  }
-}
 
 // After `lead_in` threads, a reader's state comes again every `size` threads.
 pub spec data StateLoop { lead_in: Int, size: Int }

@@ -237,11 +237,11 @@ pub fn compile(stream: Stream<Color>, max_bytes: u32 = default_max_bytes) -> Mac
 
 // Finds a stream's shortest repeat, and the shortest lead-in before it. The search runs at most
 // `max_steps` instructions, in fixed memory. If it succeeds, reading out the answer takes up to
-// twice as many again, and memory for at most one thread for each step.
+// three times as many again, and holds the lead-in and at most two repeats.
 pub fn find_repeat(machine: Machine, max_steps: Int) -> Outcome {
   require max_steps >= 0
-  claim if result is :found(found) { search.reproduces(found, machine) }
-  claim if result is :found(found) { search.is_shortest(found, machine) }
+  claim if result is :found(found) { repeat.reproduces(found, machine) }
+  claim if result is :found(found) { repeat.is_shortest(found, machine) }
   claim if result is :found(found) { found.is_counted() }
   claim if search.budget_is_enough(machine, max_steps) { result is :found(_) }
   claim if result is :found(found) { search.is_within_budget(found, machine, max_steps) }

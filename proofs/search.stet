@@ -1,13 +1,6 @@
 // Why a state that comes around means that the threads do too, forever, and how soon it's seen.
 part of search
 
-// The loop holds the machine's first threads, and the state at its end is the one at its start.
-spec fn is_recorded(machine: Machine, stream: Loop) -> Bool {
-  stream.is_valid()
-    and machine.words_after(stream.start) == machine.words_after(stream.threads.size)
-    and every at, thread in stream.threads { machine.thread(at) == thread }
-}
-
 proof fn states_repeat(machine: Machine, states: StateLoop, index: Int) {
   require comes_around(machine, states), index >= states.lead_in
   claim machine.words_after(index) == machine.words_after(index + states.size)
@@ -22,35 +15,21 @@ proof fn states_repeat(machine: Machine, states: StateLoop, index: Int) {
   same_words_pull_alike(machine, index, index + states.size)
 }
 
-proof fn threads_agree(machine: Machine, stream: Loop, index: Int) {
-  require is_recorded(machine, stream), index >= 0
-  claim machine.thread(index) == stream.thread(index)
-  decreases index
-
-  if index >= stream.threads.size {
-    threads_agree(machine, stream, index - stream.size())
-    states_repeat(
-      machine,
-      StateLoop { lead_in: stream.start, size: stream.size() },
-      index - stream.size(),
-    )
-  }
-}
-
-proof fn loop_is_the_stream(machine: Machine, stream: Loop) {
-  require is_recorded(machine, stream)
-  claim every at: Position {
-    if at.index >= 0 { machine.thread(at.index) == stream.thread(at.index) }
-  } by {
-    threads_agree(machine, stream, at.index)
+// Threads that repeat up to the end of the state's lead-in go on repeating after it.
+proof fn threads_repeat(machine: Machine, states: StateLoop, from: Int) {
+  require comes_around(machine, states)
+  require every at in from..states.lead_in {
+    machine.thread(at) == machine.thread(at + states.size)
   }
 
-  claim every from: Position {
-    every period: Position {
-      if from.index >= 0 and period.index > 0 and repeats(machine, from.index, period.index) {
-        stream.repeats(from.index, period.index)
-      }
+  claim repeats(machine, from, states.size)
+
+  prove every at: Position {
+    if at.index >= from {
+      machine.thread(at.index) == machine.thread(at.index + states.size)
     }
+  } by {
+    if at.index >= states.lead_in { states_repeat(machine, states, at.index) }
   }
 }
 
