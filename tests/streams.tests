@@ -138,6 +138,26 @@ test "a machine that fits max_bytes exactly is accepted, and one byte less is re
   }
 }
 
+test "a reverse or a mirror has room for the largest count in its lengths, and no more" {
+  abc = cycle("abc")
+  nine = counts([2, 9])
+  wider = counts([50])  // This shapes the lengths, and is never one of them.
+  for (lengths, instructions, registers, values) in [
+    (nine.stretch(wider), 5, 4, 3),
+    (interleave([nine, nine]), 3, 3, 4),
+    (interleave([nine, nine], wider), 6, 5, 5),
+    (nine.select(wider, wider), 7, 6, 4),
+    (nine.switch_after(50, nine), 3, 3, 4),
+    (nine.reverse(wider), 6, 4 + 50, 3),
+    (nine.mirror(wider), 6, 4 + 50, 3),
+    (wider.stripe_widths(9), 2, 3, 1),
+  ] {
+    for stream in [abc.reverse(lengths), abc.mirror(lengths)] {
+      takes_exactly(stream, 5 + instructions, 3 + 9 + registers, 3 + values)
+    }
+  }
+}
+
 test "the default limit is 64 MiB" {
   // All but the stack takes 168 bytes.
   longest = ((64 << 20) - 168) / 4
