@@ -1,3 +1,4 @@
+import cores
 import stripes { compile, find_repeat }
 import ./model
 import ./samples { sample }
@@ -35,6 +36,27 @@ test "readers that take turns each see the whole stream" (
       positions[which] += 1
     }
   }
+}
+
+test "readers and searches that share a machine on several cores don't disturb each other" (
+  seed: u64,
+  layers: Layers,
+) {
+  made = sample(seed, layers)
+  machine = compile(made.stream)
+  alone = find_repeat(machine, 20_000)
+  var original = machine.reader()
+  _ = original.read(7)
+  results = cores.map([50, 100, 150, 200], count => {
+    var reader = copy original
+    before = reader.read(count)
+    outcome = find_repeat(machine, 20_000)
+    (before + reader.read(200 - count), outcome)
+  })
+
+  expected = model.first(made.design, 207)[7..].map(color => u32(color))
+  for (threads, outcome) in results { expect threads == expected and outcome == alone }
+  expect original.read(200) == expected
 }
 
 test "the reported repeat is the model's stream, and nothing shorter is" {
