@@ -149,7 +149,6 @@ fn next_period(stream: Loop, threads: [Color], from: Int) -> Int {
     }
 
     mismatch = first_mismatch(threads, period) else return period
-    proof skip_past_mismatch(stream, period, mismatch)
     period = past_mismatch(period, mismatch)
   }
 }

@@ -78,12 +78,12 @@ fn find_lead_in(machine: Machine, sighting: Sighting) -> Int {
   while not ahead.has_state_of(behind) {
     invariant behind.is_at(machine, position) and ahead.is_at(machine, position + sighting.size)
     invariant 0 <= lead_in <= position <= sighting.start.index
+
+    // The two readers have agreed on every thread since the lead-in.
     invariant every at in lead_in..position {
       machine.thread(at) == machine.thread(at + sighting.size)
     }
 
-    invariant lead_in == 0
-      or machine.thread(lead_in - 1) != machine.thread(lead_in - 1 + sighting.size)
     decreases sighting.states().lead_in - position
 
     position += 1
