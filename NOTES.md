@@ -10,6 +10,13 @@
   of work and the budget should bound the time.
 - **May a width be 0?** It's refused, since a stream of zeros would leave an "endless" stream with
   no next thread. `select` is the way to leave threads out.
+- **Should a reader have a step budget too?** Only `find_repeat` has one. One `next()` that drops
+  four billion threads takes about 25 s, and a `select` of a `select` multiplies that.
+- **Should the size of an answer have its own limit?** It has none but the budget. Two colors
+  stretched by a billion really do repeat after two billion threads, which take 8 GB.
+- **Should a mirror get room only for the pieces that really occur?** It gets room for the longest
+  that could, so that the state is fixed. So a mirror by `stripe_widths` with a `widest` of 17
+  million is refused by default, even if no stripe is wider than 2.
 
 ## Rules that must always hold
 1. The lead-in, and then the repeat laid end to end, is my stream, thread for thread, forever.

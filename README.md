@@ -41,15 +41,15 @@ A stream holds either colors or counts, and each call below works on both, so wi
 | `s.switch_after(n, t)` | Gives n threads of s, and then t | `xy`, 3 and `abc` give `xyxabcabc…` |
 | `s.stripe_widths(widest)` | Counts the threads in each stripe. One that's wider than `widest` counts as several | `aabccc` gives the counts 2 1 3 … |
 
-An empty list, or a count outside 1 to 2^32 - 1, fails with `BadStream`.
+An empty list fails with `BadStream`, and so does a number outside 1 to 2^32 - 1 in `counts`. `widest` is a `Count`, which has the same range, so check a number from outside with `Count.of`.
 
 ## Running them
 - `compile(stream, max_bytes)` returns a Machine. It fails with `TooLarge` if the code and one reader's state would take more than `max_bytes`, which is 64 MiB by default. A reverse or a mirror needs four bytes for each thread of its longest possible piece.
-- `machine.reader()` starts at the first thread, and has `next()` and `read(count)`. A copy of a reader goes on by itself from the same place.
-- `find_repeat(machine, max_steps)` returns `:found(repeat)` or `:unknown`. A repeat has `lead_in`, `threads`, `thread_counts` for one repeat, and `thread_at(position)`.
+- `machine.reader()` starts at the first thread, and has `next()` and `read(count)`. A copy of a reader goes on by itself from the same place. A reader has no budget, so `next()` takes as long as it needs to pass every thread that a `select` drops.
+- `find_repeat(machine, max_steps)` returns `:found(repeat)` or `:unknown`. A repeat has `lead_in`, `threads`, `thread_counts` for one repeat, and `thread_at(position)`. A color that's only in the lead-in isn't in `thread_counts`, so look it up with `get`. The answer takes four bytes for each thread, and only `max_steps` limits its size.
 - `stripes_of(threads)` gathers threads into stripes, each with a color and a width.
 
-The search uses Brent's method to find a state that comes around, and keeps only two states while it does. The threads between the two visits are then reduced to the shortest repeat that can be seen. That holds the lead-in and at most two repeats, however long the state's loop is. A step is one instruction, and a thread usually takes one or two for each call that it passes through.
+The search uses Brent's method to find a state that comes around, and keeps only two states while it does. The threads between the two visits are then reduced to the shortest repeat that can be seen. It keeps just the lead-in and at most two repeats in memory, however many threads there were. A step is one instruction, and a thread usually takes one or two for each call that it passes through.
 
 The budget has to follow the *state*, which has a lead-in and a loop of its own. If those are L and P threads long, allow the steps that the stream's first 2L + 3P threads take. Both can be far longer than what's visible: a border of 1,000 threads is in the state's lead-in even if it looks just like the repeat.
 
@@ -58,7 +58,7 @@ In bench/main.stet, a step takes about 3 ns, and a repeat of 34 million threads 
 ## What's proved
 **The calls.** For any design, at every position:
 - Each call in the table gives the stream that's described there. Its claim in stripes.stet says just how.
-- A compiled machine has that same stream. A reader starts at its first thread, and `next` and `read` give the threads in order. `next` always returns: it never panics, hangs or allocates. So a reversed piece always has room.
+- A compiled machine has that same stream. A reader starts at its first thread, and `next` and `read` give the threads in order. `next` never panics, so a reversed piece always has room. It always returns, but no limit on its time is proved.
 - Readers don't disturb each other. What one gives depends only on how many threads it has pulled, and a copy goes on from the same place.
 - A reader's state never grows.
 
@@ -72,12 +72,14 @@ In bench/main.stet, a step takes about 3 ns, and a repeat of 34 million threads 
 - If the budget runs out before the state has come around once, the answer is `:unknown`. Between those two budgets, the proofs allow either answer.
 - `find_repeat` and `compile` always end.
 
+Those budgets are measured by the machine's own state and instructions. Nothing is proved about how large they are for a given design.
+
 **The rest.**
 - `colors`, `counts` and `interleave` fail just for an empty list or a count that's out of range.
 - `compile` fails just when the machine would be larger than `max_bytes`. That counts 24 bytes for an instruction, and 4 for a register or a value in a cycle. It leaves out the memory that compiling itself takes.
 - `stripes_of` keeps every thread in order, and makes each stripe as wide as it can be.
 
-Only `next` is proved never to panic. For the other calls, the proofs cover the times that they return or fail, and assume that memory doesn't run out.
+That `next` never allocates is checked by the compiler in this package's own builds, and not in an importer's. Only `next` is proved never to panic. For the other calls, the proofs cover the times that they return or fail, and assume that memory doesn't run out.
 
 The proofs go from the calls to a plan (plan.stet), to the instructions that it's compiled to (layout.stet), to what those do (run.stet), and then to the reader and the search. Their lemmas are in proofs/, and proved.stet has the rules that take several calls.
 
@@ -87,6 +89,7 @@ The proofs go from the calls to a plan (plan.stet), to the instructions that it'
 - The memory that `find_repeat` takes. Random designs are given a long hidden lead-in or loop, and run under a limit that's set by the size of their answer.
 - How much room a reverse or a mirror is given. The proofs show that it's enough, but would allow too much. The default limit is only tested too.
 - The exact step at which `:unknown` turns into an answer, for a few small designs, and that a larger budget never loses an answer.
+- Readers and searches that share a machine on several cores at once.
 - The order of `thread_counts`, and which failure each refusal gives.
 
 Speed is only measured, by the benchmark.
