@@ -158,12 +158,14 @@ fn next_period(stream: Loop, threads: [Color], from: Int) -> Int {
 fn past_mismatch(period: Int, mismatch: Int) -> Int { max(period, mismatch) + 1 }
 
 // Returns the position of the first thread that differs from the one `shift` places after it.
-fn first_mismatch(cycle: [Color], shift: Size) -> Size? {
-  claim every at in 0..(result else cycle.size - shift) { cycle[at] == cycle[at + shift] }
-  claim if result is some(at) { at + shift < cycle.size and cycle[at] != cycle[at + shift] }
+fn first_mismatch(threads: [Color], shift: Size) -> Size? {
+  claim every at in 0..(result else threads.size - shift) { threads[at] == threads[at + shift] }
+  claim if result is some(at) {
+    at + shift < threads.size and threads[at] != threads[at + shift]
+  }
 
-  for at in 0..cycle.size - shift {
-    if cycle[at] != cycle[at + shift] { return at }
+  for at in 0..threads.size - shift {
+    if threads[at] != threads[at + shift] { return at }
   }
 
   none
