@@ -1,22 +1,12 @@
 # Notes
 
 ## Open questions
-- **Does "count one another" mean giving counts, or measuring?** Both are offered. A stream of
-  counts sets the widths and piece lengths of another stream, and `stripe_widths` turns a stream's
-  own stripes into counts.
-- **Does the thread count include the lead-in?** It's taken to be for one repeat, without the
-  lead-in, since that's the number that a designer multiplies.
-- **What's a step?** One instruction, and not one thread, since a single thread can take any amount
-  of work and the budget should bound the time.
-- **May a width be 0?** It's refused, since a stream of zeros would leave an "endless" stream with
-  no next thread. `select` is the way to leave threads out.
-- **Should a reader have a step budget too?** Only `find_repeat` has one. One `next()` that drops
-  four billion threads takes about 25 s, and a `select` of a `select` multiplies that.
-- **Should the size of an answer have its own limit?** It has none but the budget. Two colors
-  stretched by a billion really do repeat after two billion threads, which take 8 GB.
-- **Should a mirror get room only for the pieces that really occur?** It gets room for the longest
-  that could, so that the state is fixed. So a mirror by `stripe_widths` with a `widest` of 17
-  million is refused by default, even if no stripe is wider than 2.
+- **May a block that's wound once begin and end with the same color?** It may, since it never comes
+  around, and each of its stripes is a whole stripe of the warp. So `aba` in 3 ends is the block
+  1 a, 1 b, 1 a, wound once, and `a` in 1 end is the block 1 a.
+- **What should "too few ends" give when no allowed number would do?** It gives the number that the
+  request really needs, even above 4,294,967,295, though asking for that many is then refused. An
+  edge of 3,000,000,000 threads needs 6,000,000,001 ends.
 
 ## Rules that must always hold
 1. The lead-in, and then the repeat laid end to end, is my stream, thread for thread, forever.
@@ -26,8 +16,23 @@
 5. If the step budget runs out first, I'm told that the repeat is unknown, and never given a guess.
 6. The machine gives the threads that my calls describe, from a state that never grows.
 7. Finding a repeat takes memory for the state and the answer, however long the search runs.
+8. The winding order, written out, is my warp thread for thread, and never splits a stripe.
+9. Each color's total is the number of its ends in the warp, and the warp never has more ends than
+   I gave.
+10. A balanced warp reads the same from either side.
+11. Laying a warp takes time and memory for the lead-in, the repeat and the number of edge stripes,
+    however many ends there are.
 
 ## Other rules
+- Streams "count one another" in two ways. A stream of counts sets the widths and piece lengths of
+  another stream, and `stripe_widths` turns a stream's own stripes into counts.
+- A repeat's thread counts are for one repeat, without the lead-in.
+- A step is one instruction, and not one thread.
+- A width of 0 is refused. `select` is the way to leave threads out.
+- Only `find_repeat` has a step budget. A reader has none, however many threads it has to drop.
+- The size of a found repeat has no limit but the budget.
+- A mirror gets room for the longest piece that could occur, and not only for those that do. So one
+  by `stripe_widths` with a `widest` of 17 million is refused by default, even if no stripe is wide.
 - A repeat starts at the earliest thread that it can, even in the middle of a stripe. So its first
   and last stripes may have the same color.
 - A mirror doubles the thread at its turn, as in `abccba`.
@@ -36,3 +41,6 @@
 - A stream that's used twice in a design counts twice toward `max_bytes`.
 - A reverse or a mirror is charged for the largest count that its lengths were made from, even one
   that's dropped or never reached. For `stripe_widths`, that's `widest`.
+- Neighboring edge stripes may share a color, and are wound as one stripe.
+- If a warp's request has several bad numbers, the refusal gives the ends if they're bad, and
+  otherwise the outermost bad width.
