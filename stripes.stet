@@ -1,16 +1,18 @@
 // Endless streams of colored threads, and a machine that finds where they begin to repeat.
 //
 // Build a stream from `colors` and `counts`, and `compile` it. Then read threads from the machine,
-// or pass it to `find_repeat`.
+// or pass it to `find_repeat`. `lay_warp` fits the repeat to a loom.
 
 pub module
 
 import ./compiler
+import ./fit
 import ./layout
 import ./machine
 import ./plan { Plan, Position }
 import ./repeat
 import ./search
+import ./warp
 
 // A thread's color is any u32 that you choose, such as 0xRRGGBB or a yarn's number.
 pub type Color = machine.Color
@@ -20,6 +22,9 @@ pub type Outcome = search.Outcome
 pub type Repeat = repeat.Repeat
 pub type Stripe = repeat.Stripe
 pub type TooLarge = compiler.TooLarge
+pub type Fit = fit.Fit
+pub type Warp = warp.Warp
+pub type BadWarp = fit.BadWarp
 
 // A width, or the length of a piece. It's never 0, so every stream always has a next thread.
 pub type Count = distinct u32 where it >= 1
@@ -255,6 +260,12 @@ pub fn stripes_of(threads: [Color]) -> List<Stripe> {
   claim repeat.are_stripes_of(result, threads)
 
   repeat.stripes_of(threads)
+}
+
+// Lays a repeat into at most `ends` ends, with `edge` on both sides, outermost stripe first. Its
+// time and memory follow the lead-in, the repeat and the number of edge stripes, and not the ends.
+pub fn lay_warp(found: Repeat, ends: Int, fit: Fit, edge: [Stripe] = []) -> Warp fails BadWarp {
+  warp.lay(found, ends, fit, edge)
 }
 
 // The claims above are written in terms of these definitions, which are never compiled.

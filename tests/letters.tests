@@ -1,5 +1,5 @@
 // Lets tests write threads as letters.
-import stripes { Color, Count, Stream }
+import stripes { Color, Count, Repeat, Stream, Stripe }
 
 pub fn threads(letters: Str) -> List<Color> { letters.bytes.map(letter => u32(letter)) }
 
@@ -18,4 +18,18 @@ pub fn repeat_of(stream: Stream<Color>, max_steps: Int = 1_000_000) -> Text {
     :found(repeat) => "{spelled(repeat.lead_in)}({spelled(repeat.threads)})"
     :unknown => "unknown"
   }
+}
+
+// Finds the repeat of a stream that's `lead_in`, and then `letters` laid end to end.
+pub fn found(letters: Str, lead_in: Str = "") -> Repeat {
+  stream = cycle(lead_in + letters).switch_after(u32(lead_in.size), cycle(letters))
+  :found(repeat) = stripes.find_repeat(stripes.compile(stream), 1_000_000) else panic("it's short")
+  repeat
+}
+
+// Reads stripes that are written like "3 a, 2 b".
+pub fn striped(written: Str) -> List<Stripe> {
+  written.replace(",", "").words().list().chunks(2).map(pair => {
+    Stripe { color: pair[1][0], width: pair[0].to_int() else panic("expected a width") }
+  })
 }

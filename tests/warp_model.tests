@@ -1,0 +1,73 @@
+// Compares warps with a slow, plain model. It holds every thread and tries every choice, and shares
+// no code with the package.
+import stripes { BadWarp, Color, Fit, Repeat, Stripe, lay_warp }
+import ./letters { found, striped }
+
+const fits: List<Fit> = [:exact, :whole]
+
+// It's empty if nothing fits.
+fn plain_body(repeat: Repeat, room: Int, fit: Fit) -> List<Color> {
+  var body = repeat.lead_in + repeat.threads
+  match fit {
+    :exact => {
+      while body.size < room { body.extend(repeat.threads) }
+      body.truncate(max(room, 0))
+    }
+    :whole => while body.size + repeat.threads.size <= room { body.extend(repeat.threads) }
+  }
+
+  if body.size <= room { body } else { [] }
+}
+
+fn expect_as_modeled(repeat: Repeat, ends: Int, fit: Fit, edge: [Stripe]) {
+  side = edge.flat_map(stripe => List.filled(stripe.width, stripe.color))
+  body = plain_body(repeat, ends - 2 * side.size, fit)
+  if body.is_empty() {
+    var needed = 1
+    while plain_body(repeat, needed - 2 * side.size, fit).is_empty() { needed += 1 }
+    expect lay_warp(repeat, ends, fit, edge) fails BadWarp.too_few_ends(needed)
+    return
+  }
+
+  threads = side + body + side.reversed()
+  warp = lay_warp(repeat, ends, fit, edge)
+  expect List.filled_by(warp.ends, end => warp.color_at(end)) == threads
+  expect warp.ends <= ends
+}
+
+test "every small warp of two colors is the model's" {
+  set_time_limit(120s)
+  fit = each(fits)
+  edges = ["", "1 a", "2 b", "1 a, 1 x"].map(written => striped(written))
+  for size in 1..=6 {
+    for bits in 0..1 << size {
+      letters = List.filled_by(size, at => "ab"[(bits >> at) & 1]).utf8_lossy()
+      for lead_in in ["", "a", "xb"] {
+        repeat = found(letters, lead_in)
+        for edge in edges {
+          for ends in 1..=3 * size + 7 { expect_as_modeled(repeat, ends, fit, edge) }
+        }
+      }
+    }
+  }
+}
+
+type Letter = a | b | c
+type Letters = List<Letter> where it.size <= 8
+type Width = Int where 1 <= it <= 4
+type Sides = List<(Letter, Width)> where it.size <= 5
+type Ends = Int where 1 <= it <= 120
+
+fn text_of(letters: [Letter]) -> Text { letters.map(letter => letter.name).join("") }
+
+test "a random warp is the model's" (
+  lead_in: Letters,
+  first: Letter,
+  rest: Letters,
+  sides: Sides,
+  ends: Ends,
+) {
+  edge = sides.map(((letter, width)) => Stripe { color: letter.name[0], width })
+  repeat = found(text_of([first] + rest), text_of(lead_in))
+  for fit in fits { expect_as_modeled(repeat, ends, fit, edge) }
+}

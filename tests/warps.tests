@@ -1,0 +1,66 @@
+import stripes { BadWarp, Fit, Warp, lay_warp }
+import ./letters { found, spelled, striped }
+
+const most_ends = 4_294_967_295
+
+fn letters_of(warp: Warp) -> Text {
+  spelled(List.filled_by(warp.ends, end => warp.color_at(end)))
+}
+
+test "an exact fit is cut off where the room ends" {
+  warp = lay_warp(found("aaabbaaa"), 30, :exact)
+  expect letters_of(warp) == "aaabbaaa".repeat(3) + "aaabba"
+}
+
+test "a whole fit leaves ends unused" {
+  warp = lay_warp(found("aaabbaaa"), 30, :whole)
+  expect letters_of(warp) == "aaabbaaa".repeat(3)
+}
+
+test "a whole fit has the edges, the lead-in and at least one repeat" {
+  repeat = found("aab", lead_in: "x")
+  edge = striped("1 y, 2 b")
+  expect lay_warp(repeat, 9, :whole, edge) fails :too_few_ends(10)
+  warp = lay_warp(repeat, 18, :whole, edge)
+  expect letters_of(warp) == "ybbxaabaabaabbby"
+}
+
+test "a solid repeat between edges of its color is one stripe" {
+  warp = lay_warp(found("a"), 10, :exact, striped("2 a"))
+  expect letters_of(warp) == "aaaaaaaaaa"
+}
+
+test "an exact fit can end inside the lead-in" {
+  warp = lay_warp(found("ab", lead_in: "xxx"), 2, :exact)
+  expect letters_of(warp) == "xx"
+}
+
+test "four billion ends are answered at once" {
+  warp = lay_warp(found("aab"), 4_000_000_000, :exact)
+  expect warp.ends == 4_000_000_000 and warp.color_at(3_999_999_998) == 'b'
+}
+
+test "an edge can take all but one of the most ends" {
+  warp = lay_warp(found("ab"), most_ends, :exact, striped("2147483646 x, 1 y"))
+  middle = List.filled_by(5, at => warp.color_at(most_ends / 2 - 2 + at))
+  expect spelled(middle) == "xyayx" and warp.color_at(most_ends - 1) == 'x'
+}
+
+test "a bad number is refused before anything else" {
+  bad = each(0, -1, most_ends + 1, Int.min_value(), Int.max_value())
+  fit = each(Fit.exact, :whole)
+  expect lay_warp(found("abc"), bad, fit) fails BadWarp.bad_number(bad)
+  expect lay_warp(found("abc"), bad, fit, striped("-7 x")) fails BadWarp.bad_number(bad)
+  expect lay_warp(found("abc"), 1, fit, striped("9 x, {bad} y, -7 z")) fails BadWarp.bad_number(bad)
+}
+
+test "edges that no loom could hold still give the ends that they need" {
+  edge = striped("{most_ends} x, {most_ends} y")
+  expect lay_warp(found("a"), most_ends, :exact, edge) fails :too_few_ends(17_179_869_181)
+}
+
+test "a refusal can be shown" {
+  expect "{BadWarp.bad_number(0)}"
+    == "the ends and each edge width have to be from 1 to 4294967295, but one is 0"
+  expect "{BadWarp.too_few_ends(10)}" == "this warp needs at least 10 ends"
+}

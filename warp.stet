@@ -1,0 +1,33 @@
+// Lays a repeat into a warp, which is an edge, a body, and the edge reversed.
+import ./body { Body }
+import ./edge { Edge }
+import ./fit { BadWarp, Fit, Room, fitted }
+import ./machine { Color }
+import ./repeat { Repeat, Stripe }
+
+pub type Warp {
+  pub readonly ends: Int,  // How many are used, which may be fewer than were given.
+  edge: Edge,
+  body: Body,
+}
+
+pub fn lay(found: Repeat, ends: Int, fit: Fit, edge_stripes: [Stripe]) -> Warp fails BadWarp {
+  check_number(ends)
+  for stripe in edge_stripes { check_number(stripe.width) }
+
+  edge = Edge(edge_stripes)
+  body = fitted(found, fit, Room { ends: u32(ends), edges: 2 * edge.width })
+  Warp { ends: body.size + 2 * edge.width, edge, body }
+}
+
+fn check_number(number: Int) {
+  if number < 1 or number > u32.max_value() { fail BadWarp.bad_number(number) }
+}
+
+// Returns the color of any end that's used, counting from 0.
+pub fn Warp.color_at(self, end: Int) -> Color {
+  require 0 <= end < @ends
+
+  depth = min(end, @ends - 1 - end)
+  if depth < @edge.width { @edge.color_at(depth) } else { @body.color_at(end - @edge.width) }
+}
