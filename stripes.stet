@@ -14,6 +14,8 @@ import ./repeat
 import ./search
 import ./warp
 
+pub type Center = fit.Center
+
 // A thread's color is any u32 that you choose, such as 0xRRGGBB or a yarn's number.
 pub type Color = machine.Color
 pub type Machine = machine.Machine

@@ -3,7 +3,25 @@
 import stripes { BadWarp, Color, Fit, Repeat, Stripe, lay_warp }
 import ./letters { found, striped }
 
-const fits: List<Fit> = [:exact, :whole]
+const fits: List<Fit> = [:exact, :whole, :balanced(:first), :balanced(:second), :balanced(:wider)]
+
+// Grows a run outward from a place, which is in half threads, until it won't fit in the room.
+fn centered(threads: [Color], place: Int, room: Int) -> List<Color> {
+  var from = place / 2, to = (place + 1) / 2
+  while to - from + 2 <= room {
+    from -= 1
+    to += 1
+  }
+
+  List.filled_by(to - from, at => threads[(from + at).floor_mod(threads.size)])
+}
+
+fn turning_points(threads: [Color]) -> List<Int> {
+  List.filled_by(2 * threads.size, place => place).filter(place => {
+    run = centered(threads, place, 2 * threads.size + 1)
+    run == run.reversed()
+  })
+}
 
 // It's empty if nothing fits.
 fn plain_body(repeat: Repeat, room: Int, fit: Fit) -> List<Color> {
@@ -14,12 +32,24 @@ fn plain_body(repeat: Repeat, room: Int, fit: Fit) -> List<Color> {
       body.truncate(max(room, 0))
     }
     :whole => while body.size + repeat.threads.size <= room { body.extend(repeat.threads) }
+    :balanced(center) => {
+      runs = turning_points(repeat.threads).map(place => centered(repeat.threads, place, room))
+      [first, second] = runs else panic("a repeat has two turning points or none")
+      is_second = center == :second or (center == :wider and second.size > first.size)
+      body = if is_second { second } else { first }
+      if body.size < repeat.threads.size { return [] }
+    }
   }
 
   if body.size <= room { body } else { [] }
 }
 
 fn expect_as_modeled(repeat: Repeat, ends: Int, fit: Fit, edge: [Stripe]) {
+  if fit is :balanced(_) and turning_points(repeat.threads).is_empty() {
+    expect lay_warp(repeat, ends, fit, edge) fails :no_turning_point
+    return
+  }
+
   side = edge.flat_map(stripe => List.filled(stripe.width, stripe.color))
   body = plain_body(repeat, ends - 2 * side.size, fit)
   if body.is_empty() {
@@ -33,6 +63,7 @@ fn expect_as_modeled(repeat: Repeat, ends: Int, fit: Fit, edge: [Stripe]) {
   warp = lay_warp(repeat, ends, fit, edge)
   expect List.filled_by(warp.ends, end => warp.color_at(end)) == threads
   expect warp.ends <= ends
+  if fit is :balanced(_) { expect threads == threads.reversed() }
 }
 
 test "every small warp of two colors is the model's" {
@@ -68,6 +99,10 @@ test "a random warp is the model's" (
   ends: Ends,
 ) {
   edge = sides.map(((letter, width)) => Stripe { color: letter.name[0], width })
-  repeat = found(text_of([first] + rest), text_of(lead_in))
-  for fit in fits { expect_as_modeled(repeat, ends, fit, edge) }
+
+  // Few random repeats have a turning point, so two kinds of mirrored ones are tried as well.
+  for tail in [[], rest.reversed(), rest.reversed() + [first]] {
+    repeat = found(text_of(tail + [first] + rest), text_of(lead_in))
+    for fit in fits { expect_as_modeled(repeat, ends, fit, edge) }
+  }
 }

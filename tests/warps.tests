@@ -25,6 +25,19 @@ test "a whole fit has the edges, the lead-in and at least one repeat" {
   expect letters_of(warp) == "ybbxaabaabaabbby"
 }
 
+test "a balanced fit takes the wider body, unless a turning point is asked for" {
+  repeat = found("aab", lead_in: each("", "xx"))
+  expect letters_of(lay_warp(repeat, 8, :balanced(:wider))) == "aabaabaa"
+  expect letters_of(lay_warp(repeat, 7, :balanced(:wider))) == "baabaab"
+  expect letters_of(lay_warp(repeat, 7, :balanced(:first))) == "abaaba"
+  expect letters_of(lay_warp(repeat, 8, :balanced(:second))) == "baabaab"
+}
+
+test "a balanced fit needs a turning point, and then room for a repeat" {
+  expect lay_warp(found("abc"), 1, :balanced(:wider)) fails :no_turning_point
+  expect lay_warp(found("ab"), 2, :balanced(:wider)) fails :too_few_ends(3)
+}
+
 test "a solid repeat between edges of its color is one stripe" {
   warp = lay_warp(found("a"), 10, :exact, striped("2 a"))
   expect letters_of(warp) == "aaaaaaaaaa"
@@ -48,7 +61,7 @@ test "an edge can take all but one of the most ends" {
 
 test "a bad number is refused before anything else" {
   bad = each(0, -1, most_ends + 1, Int.min_value(), Int.max_value())
-  fit = each(Fit.exact, :whole)
+  fit = each(Fit.exact, :whole, :balanced(:wider))
   expect lay_warp(found("abc"), bad, fit) fails BadWarp.bad_number(bad)
   expect lay_warp(found("abc"), bad, fit, striped("-7 x")) fails BadWarp.bad_number(bad)
   expect lay_warp(found("abc"), 1, fit, striped("9 x, {bad} y, -7 z")) fails BadWarp.bad_number(bad)
@@ -62,5 +75,6 @@ test "edges that no loom could hold still give the ends that they need" {
 test "a refusal can be shown" {
   expect "{BadWarp.bad_number(0)}"
     == "the ends and each edge width have to be from 1 to 4294967295, but one is 0"
+  expect "{BadWarp.no_turning_point}" == "the repeat has no turning point, so it can't be balanced"
   expect "{BadWarp.too_few_ends(10)}" == "this warp needs at least 10 ends"
 }

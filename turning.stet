@@ -1,0 +1,36 @@
+// Finds the places about which a repeat, laid end to end in both directions, reads the same both
+// ways. Places are counted in half threads: 0 is just before the first thread, and 1 is on it.
+import ./machine { Color }
+
+// Returns the thread at any position, even one that's before the first.
+pub fn around(threads: [Color], at: Int) -> Color {
+  require threads.size > 0
+
+  threads[at.floor_mod(threads.size)]
+}
+
+// Returns a turning point in the repeat's first half, if it has any. A shortest repeat has just one
+// there, and its second is at `threads.size` more.
+//
+// There's one just if reading forward from some thread gives the same as reading backward from
+// another. Then the two directions also share the reading that sorts first, so a reading that loses
+// a comparison can be dropped, along with all that begin in the part that matched. That takes
+// linear time, where trying each place in turn would be quadratic for a nearly solid repeat.
+pub fn first_turning_point(threads: [Color]) -> Int? {
+  require threads.size > 0
+
+  var ahead = 0, behind = 0, matched = 0
+  while ahead < threads.size and behind < threads.size {
+    if matched == threads.size { return (ahead - behind).floor_mod(threads.size) }
+
+    forward = around(threads, ahead + matched)
+    backward = around(threads, -1 - behind - matched)
+    matched += 1
+    if forward != backward {
+      if forward > backward { ahead += matched } else { behind += matched }
+      matched = 0
+    }
+  }
+
+  none
+}
