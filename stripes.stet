@@ -13,6 +13,7 @@ import ./plan { Plan, Position }
 import ./repeat
 import ./search
 import ./warp
+import ./winding
 
 pub type Center = fit.Center
 
@@ -26,6 +27,7 @@ pub type Stripe = repeat.Stripe
 pub type TooLarge = compiler.TooLarge
 pub type Fit = fit.Fit
 pub type Warp = warp.Warp
+pub type Winding = winding.Winding
 pub type BadWarp = fit.BadWarp
 
 // A width, or the length of a piece. It's never 0, so every stream always has a next thread.

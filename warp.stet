@@ -4,9 +4,11 @@ import ./edge { Edge }
 import ./fit { BadWarp, Fit, Room, fitted }
 import ./machine { Color }
 import ./repeat { Repeat, Stripe }
+import ./winding { Winding, wind }
 
 pub type Warp {
   pub readonly ends: Int,  // How many are used, which may be fewer than were given.
+  pub readonly winding: Winding,
   edge: Edge,
   body: Body,
 }
@@ -17,7 +19,7 @@ pub fn lay(found: Repeat, ends: Int, fit: Fit, edge_stripes: [Stripe]) -> Warp f
 
   edge = Edge(edge_stripes)
   body = fitted(found, fit, Room { ends: u32(ends), edges: 2 * edge.width })
-  Warp { ends: body.size + 2 * edge.width, edge, body }
+  Warp { ends: body.size + 2 * edge.width, winding: wind(edge_stripes, body), edge, body }
 }
 
 fn check_number(number: Int) {

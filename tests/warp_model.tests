@@ -1,6 +1,6 @@
 // Compares warps with a slow, plain model. It holds every thread and tries every choice, and shares
 // no code with the package.
-import stripes { BadWarp, Color, Fit, Repeat, Stripe, lay_warp }
+import stripes { BadWarp, Color, Fit, Repeat, Stripe, Winding, lay_warp }
 import ./letters { found, striped }
 
 const fits: List<Fit> = [:exact, :whole, :balanced(:first), :balanced(:second), :balanced(:wider)]
@@ -44,6 +44,40 @@ fn plain_body(repeat: Repeat, room: Int, fit: Fit) -> List<Color> {
   if body.size <= room { body } else { [] }
 }
 
+fn plain_stripes(threads: [Color]) -> List<Stripe> {
+  threads.chunks_by(color => color).map(run => Stripe { color: run[0], width: run.size })
+}
+
+// Tries a block of this width at every start, and keeps its windings within `from..to`.
+fn plain_winding(threads: [Color], from: Int, to: Int, width: Int) -> Winding {
+  cuts = List.filled_by(threads.size + 1, at => threads.get(at - 1) != threads.get(at))
+  var best = Winding { opening: plain_stripes(threads), block: [], times: 0, closing: [] }
+  for start in from..to {
+    var end = start, times = 0
+    while cuts[start] and end + width <= to and cuts[end + width] {
+      end += width
+      times += 1
+    }
+
+    if times > best.times {
+      best = Winding {
+        opening: plain_stripes(threads[..start]),
+        block: plain_stripes(threads[start..start + width]),
+        times,
+        closing: plain_stripes(threads[end..]),
+      }
+    }
+  }
+
+  best
+}
+
+fn written_out(winding: Winding) -> List<Stripe> {
+  var stripes = copy winding.opening
+  for _ in 0..winding.times { stripes.extend(winding.block) }
+  stripes + winding.closing
+}
+
 fn expect_as_modeled(repeat: Repeat, ends: Int, fit: Fit, edge: [Stripe]) {
   if fit is :balanced(_) and turning_points(repeat.threads).is_empty() {
     expect lay_warp(repeat, ends, fit, edge) fails :no_turning_point
@@ -64,6 +98,10 @@ fn expect_as_modeled(repeat: Repeat, ends: Int, fit: Fit, edge: [Stripe]) {
   expect List.filled_by(warp.ends, end => warp.color_at(end)) == threads
   expect warp.ends <= ends
   if fit is :balanced(_) { expect threads == threads.reversed() }
+
+  from = side.size + if fit is :balanced(_) { 0 } else { repeat.lead_in.size }
+  expect warp.winding == plain_winding(threads, from, side.size + body.size, repeat.threads.size)
+  expect written_out(warp.winding) == plain_stripes(threads)
 }
 
 test "every small warp of two colors is the model's" {

@@ -1,4 +1,4 @@
-import stripes { BadWarp, Fit, Warp, lay_warp }
+import stripes { BadWarp, Fit, Warp, Winding, lay_warp }
 import ./letters { found, spelled, striped }
 
 const most_ends = 4_294_967_295
@@ -7,14 +7,20 @@ fn letters_of(warp: Warp) -> Text {
   spelled(List.filled_by(warp.ends, end => warp.color_at(end)))
 }
 
+fn winding(opening: Str, block: Str = "", times: Int = 0, closing: Str = "") -> Winding {
+  Winding { opening: striped(opening), block: striped(block), times, closing: striped(closing) }
+}
+
 test "an exact fit is cut off where the room ends" {
   warp = lay_warp(found("aaabbaaa"), 30, :exact)
   expect letters_of(warp) == "aaabbaaa".repeat(3) + "aaabba"
+  expect warp.winding == winding("3 a", "2 b, 6 a", 3, "2 b, 1 a")
 }
 
 test "a whole fit leaves ends unused" {
   warp = lay_warp(found("aaabbaaa"), 30, :whole)
   expect letters_of(warp) == "aaabbaaa".repeat(3)
+  expect warp.winding == winding("3 a", "2 b, 6 a", 2, "2 b, 3 a")
 }
 
 test "a whole fit has the edges, the lead-in and at least one repeat" {
@@ -23,6 +29,7 @@ test "a whole fit has the edges, the lead-in and at least one repeat" {
   expect lay_warp(repeat, 9, :whole, edge) fails :too_few_ends(10)
   warp = lay_warp(repeat, 18, :whole, edge)
   expect letters_of(warp) == "ybbxaabaabaabbby"
+  expect warp.winding == winding("1 y, 2 b, 1 x", "2 a, 1 b", 2, "2 a, 3 b, 1 y")
 }
 
 test "a balanced fit takes the wider body, unless a turning point is asked for" {
@@ -41,22 +48,38 @@ test "a balanced fit needs a turning point, and then room for a repeat" {
 test "a solid repeat between edges of its color is one stripe" {
   warp = lay_warp(found("a"), 10, :exact, striped("2 a"))
   expect letters_of(warp) == "aaaaaaaaaa"
+  expect warp.winding == winding("10 a")
 }
 
 test "an exact fit can end inside the lead-in" {
   warp = lay_warp(found("ab", lead_in: "xxx"), 2, :exact)
   expect letters_of(warp) == "xx"
+  expect warp.winding == winding("2 x")
 }
 
 test "four billion ends are answered at once" {
   warp = lay_warp(found("aab"), 4_000_000_000, :exact)
   expect warp.ends == 4_000_000_000 and warp.color_at(3_999_999_998) == 'b'
+  expect warp.winding == winding("", "2 a, 1 b", 1_333_333_333, "1 a")
+}
+
+test "a solid repeat fills the most ends at once, though it has no block" {
+  fit = each(Fit.exact, :whole, :balanced(:wider))
+  warp = lay_warp(found("a"), most_ends, fit, striped("1 x, 1 x, 3 a"))
+  expect warp.winding == winding("2 x, {most_ends - 4} a, 2 x")
+}
+
+test "a block that's wound once may begin and end with one color" {
+  expect lay_warp(found("aba"), 3, :whole).winding == winding("", "1 a, 1 b, 1 a", 1)
+  expect lay_warp(found("aba"), 6, :whole).winding == winding("1 a", "1 b, 2 a", 1, "1 b, 1 a")
+  expect lay_warp(found("a"), 3, :whole, striped("1 x")).winding == winding("1 x", "1 a", 1, "1 x")
 }
 
 test "an edge can take all but one of the most ends" {
   warp = lay_warp(found("ab"), most_ends, :exact, striped("2147483646 x, 1 y"))
   middle = List.filled_by(5, at => warp.color_at(most_ends / 2 - 2 + at))
   expect spelled(middle) == "xyayx" and warp.color_at(most_ends - 1) == 'x'
+  expect warp.winding == winding("2147483646 x, 1 y, 1 a, 1 y, 2147483646 x")
 }
 
 test "a bad number is refused before anything else" {
