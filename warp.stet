@@ -4,11 +4,14 @@ import ./edge { Edge }
 import ./fit { BadWarp, Fit, Room, fitted }
 import ./machine { Color }
 import ./repeat { Repeat, Stripe }
-import ./winding { Winding, wind }
+import ./winding { Winding, count_ends, wind }
 
 pub type Warp {
   pub readonly ends: Int,  // How many are used, which may be fewer than were given.
   pub readonly winding: Winding,
+
+  // How many ends of the whole warp have each color, in the order that the colors first appear.
+  pub readonly end_counts: Map<Color, Int>,
   edge: Edge,
   body: Body,
 }
@@ -19,7 +22,9 @@ pub fn lay(found: Repeat, ends: Int, fit: Fit, edge_stripes: [Stripe]) -> Warp f
 
   edge = Edge(edge_stripes)
   body = fitted(found, fit, Room { ends: u32(ends), edges: 2 * edge.width })
-  Warp { ends: body.size + 2 * edge.width, winding: wind(edge_stripes, body), edge, body }
+  winding = wind(edge_stripes, body)
+  end_counts = count_ends(winding)
+  Warp { ends: body.size + 2 * edge.width, winding, end_counts, edge, body }
 }
 
 fn check_number(number: Int) {

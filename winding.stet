@@ -89,3 +89,18 @@ fn add(edit stripes: List<Stripe>, stripe: Stripe) {
     stripes.push(stripe)
   }
 }
+
+// Totals the ends of each color, in the order that the colors first appear.
+pub fn count_ends(winding: Winding) -> Map<Color, Int> {
+  var counts = Map<Color, Int>()
+  tally(edit counts, winding.opening, 1)
+  tally(edit counts, winding.block, winding.times)
+  tally(edit counts, winding.closing, 1)
+  counts
+}
+
+fn tally(edit counts: Map<Color, Int>, stripes: [Stripe], times: Int) {
+  for stripe in stripes {
+    counts.get_or_insert(stripe.color, 0) += stripe.width * times
+  }
+}

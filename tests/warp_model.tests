@@ -102,6 +102,10 @@ fn expect_as_modeled(repeat: Repeat, ends: Int, fit: Fit, edge: [Stripe]) {
   from = side.size + if fit is :balanced(_) { 0 } else { repeat.lead_in.size }
   expect warp.winding == plain_winding(threads, from, side.size + body.size, repeat.threads.size)
   expect written_out(warp.winding) == plain_stripes(threads)
+
+  hues = Set.of(threads).keys()
+  expect warp.end_counts.keys() == hues
+  expect warp.end_counts.values() == hues.map(hue => threads.count(color => color == hue))
 }
 
 test "every small warp of two colors is the model's" {
