@@ -1,5 +1,8 @@
 // Designs the warp for a strip of kente, and prints what a weaver needs in order to wind it.
-import stripes { Color, Stream, colors, compile, counts, find_repeat, interleave }
+import stripes {
+  Color, Repeat, Stream, Stripe, colors, compile, counts, find_repeat, interleave, lay_warp,
+  stripes_of,
+}
 
 const black: Color = 0x111111
 const gold: Color = 0xf2b705
@@ -18,8 +21,18 @@ fn design() -> Stream<Color> {
   colors([black]).switch_after(8, body)
 }
 
-fn written(threads: [Color]) -> Text {
-  stripes.stripes_of(threads).map(stripe => "{stripe.width} {names[stripe.color]}").join(", ")
+fn written(list: [Stripe]) -> Text {
+  list.map(stripe => "{stripe.width} {names[stripe.color]}").join(", ")
+}
+
+// The second turning point is the thin black line.
+fn print_warp(repeat: Repeat, ends: Int) {
+  warp = lay_warp(repeat, ends, :balanced(:second), [Stripe { color: black, width: 6 }])
+  Console.print("Balanced on the thin line, in {warp.ends} of {ends} ends:")
+  Console.print("  opening: {written(warp.winding.opening)}")
+  Console.print("  block, wound {warp.winding.times} times: {written(warp.winding.block)}")
+  Console.print("  closing: {written(warp.winding.closing)}")
+  for color, count in warp.end_counts { Console.print("  {names[color]}: {count} ends") }
 }
 
 fn main() {
@@ -29,11 +42,13 @@ fn main() {
     match find_repeat(machine, max_steps) {
       :unknown => Console.print("  the repeat is unknown")
       :found(repeat) => {
-        Console.print("  lead-in: {written(repeat.lead_in)}")
-        Console.print("  repeat: {written(repeat.threads)}")
+        Console.print("  lead-in: {written(stripes_of(repeat.lead_in))}")
+        Console.print("  repeat: {written(stripes_of(repeat.threads))}")
         for color, count in repeat.thread_counts {
           Console.print("  {names[color]}: {count} of {repeat.threads.size} threads")
         }
+
+        print_warp(repeat, 240)
       }
     }
   }
