@@ -1,7 +1,8 @@
 // A state can take far longer to come around than the colors do, and that shouldn't take memory.
-import stripes { Color, Outcome, Stream, compile, counts, find_repeat, interleave }
+// Nor should a warp's number of ends.
+import stripes { Color, Fit, Outcome, Stream, compile, counts, find_repeat, interleave, lay_warp }
 import tasks
-import ./letters { cycle, spelled }
+import ./letters { cycle, found, spelled, striped }
 import ./samples { sample }
 
 // Fails if the search takes much more than `bytes`.
@@ -37,4 +38,13 @@ test "a random design takes memory for its answer, however long its state takes 
     bytes = (32 << 10) + 32 * (expected.lead_in.size + expected.threads.size)
     expect find_within(bytes, delayed(stream, delay)) == :found(expected)
   }
+}
+
+test "a warp takes no memory for its ends, or for the width of its edge" {
+  repeat = found(each("a", "ab", "aabaa"), lead_in: each("", "xa"))
+  fit = each(Fit.exact, :whole, :balanced(:wider))
+  edge = striped(each("", "1000000000 x, 1000000000 a"))
+  limits = tasks.Limits { memory: 32 << 10 }
+  warp = tasks.isolated(limits: limits, () => lay_warp(repeat, 4_294_967_295, fit, edge))
+  expect warp.ends > 4_294_967_290 and warp.end_counts.values().sum() == warp.ends
 }
