@@ -1,5 +1,6 @@
 // The part of a warp that's between its edges.
 import ./machine { Color }
+import ./repeat { Stripe, woven }
 
 // The first `size` threads of `lead_in` and then `cycle` laid end to end.
 pub data Body { lead_in: List<Color>, cycle: List<Color>, size: Size }
@@ -7,7 +8,21 @@ pub data Body { lead_in: List<Color>, cycle: List<Color>, size: Size }
 
 pub fn Body.color_at(self, at: Int) -> Color {
   require 0 <= at < @size
+  claim result == @threads()[at]
 
   if at < @lead_in.size { return @lead_in[at] }
   @cycle[(at - @lead_in.size) % @cycle.size]
+}
+
+// The rest is only for claims.
+
+pub spec fn Body.threads(self) -> List<Color> { range_list(0, @size).map(at => @unrolled(at)) }
+
+pub spec fn Body.unrolled(self, at: Int) -> Color {
+  if at < 0 { return 0 }
+  if at < @lead_in.size { @lead_in[at] } else { @cycle[(at - @lead_in.size) % @cycle.size] }
+}
+
+pub spec fn framed(body: [Color], edge: [Stripe]) -> List<Color> {
+  woven(edge) + body + woven(edge).reversed()
 }

@@ -1,8 +1,11 @@
 // Fits a repeat into the room between a warp's edges, or says why it can't.
 import ./body { Body }
 import ./machine { Color }
+import ./plan { Position }
 import ./repeat { Repeat }
-import ./turning { around, first_turning_point }
+import ./turning { around, endless, first_turning_point, has_turning_point, is_turning_point }
+
+part proofs/fit
 
 pub type Fit =
   | exact             // The stream from its beginning, cut off where the room ends.
@@ -36,6 +39,17 @@ fn Room.check_fits(self, least: Int) {
 
 // Returns the widest body that the fit allows.
 pub fn fitted(found: Repeat, fit: Fit, room: Room) -> Body fails BadWarp {
+  claim if succeeds {
+    is_fitted(result.threads(), found, fit, room.ends - room.edges)
+  }
+
+  claim if succeeds { 0 < result.size <= room.ends - room.edges }
+  claim if succeeds and fit is :balanced(_) { result.threads() == result.threads().reversed() }
+  claim (fails BadWarp.no_turning_point) == lacks_turning_point(found, fit)
+  claim if not lacks_turning_point(found, fit) {
+    succeeds or (room.ends - room.edges < ample_room(found, fit) and fails BadWarp.too_few_ends(_))
+  }
+
   match fit {
     :exact => {
       room.check_fits(1)
@@ -56,6 +70,11 @@ fn from_beginning(found: Repeat, size: Size) -> Body {
 
 fn balanced(threads: [Color], center: Center, room: Room) -> Body {
   require threads.size > 0
+  claim if succeeds {
+    is_balanced(result.threads(), threads, room.ends - room.edges)
+  }
+
+  claim if succeeds { result.threads() == result.threads().reversed() }
 
   first = first_turning_point(threads) else fail BadWarp.no_turning_point
   second = first + threads.size
@@ -68,12 +87,64 @@ fn balanced(threads: [Color], center: Center, room: Room) -> Body {
   room.check_fits(min(narrowest(preferred, threads.size), narrowest(other, threads.size)))
   is_other_wider = widest(other, room.size()) > widest(preferred, room.size())
   place = if is_other_wider { other } else { preferred }
-  size = widest(place, room.size())
+  proof turning.turns_again(threads, first, second, 1)
+  centered_on(threads, place, widest(place, room.size()))
+}
+
+fn centered_on(threads: [Color], place: Int, size: Size) -> Body {
+  proved require threads.size > 0 and is_turning_point(threads, place) and (place + size) % 2 == 0
+  claim result.size == size and is_centered(result.threads(), threads)
+  claim result.threads() == result.threads().reversed()
+
   start = (place - size) / 2
-  Body { lead_in: [], cycle: List.filled_by(threads.size, at => around(threads, start + at)), size }
+  cycle = List.filled_by(threads.size, at => around(threads, start + at))
+  body = Body { lead_in: [], cycle, size }
+  proof rotation_is_centered(body, threads, start)
+  body
 }
 
 // A run that's centered on a thread has an odd width, and one that's between two has an even width.
 fn widest(place: Int, at_most: Int) -> Int { at_most - (place + at_most) % 2 }
 
 fn narrowest(place: Int, at_least: Int) -> Int { at_least + (place + at_least) % 2 }
+
+// The claims above are written in terms of these definitions, which are never compiled.
+
+pub spec fn is_fitted(body: [Color], found: Repeat, fit: Fit, room: Int) -> Bool {
+  is_from_beginning = every at, thread in body { thread == found.unrolled(at) }
+  repeated = body.size - found.lead_in.size
+  match fit {
+    :exact => is_from_beginning and 0 < body.size == room
+    :whole => is_from_beginning
+      and repeated > 0
+      and repeated % found.threads.size == 0
+      and body.size <= room < body.size + found.threads.size
+    :balanced(_) => is_balanced(body, found.threads, room)
+  }
+}
+
+spec fn is_balanced(body: [Color], threads: [Color], room: Int) -> Bool {
+  is_centered(body, threads) and threads.size <= body.size <= room < body.size + 2
+}
+
+// The body is a run of the endless repeat, with a turning point at its middle.
+spec fn is_centered(body: [Color], threads: [Color]) -> Bool {
+  opaque
+  any start: Position {
+    is_turning_point(threads, 2 * start.index + body.size)
+      and every at, thread in body { thread == endless(threads, start.index + at) }
+  }
+}
+
+pub spec fn lacks_turning_point(found: Repeat, fit: Fit) -> Bool {
+  fit is :balanced(_) and not has_turning_point(found.threads)
+}
+
+// This much room is always enough. A balanced fit may need one less, by its turning point.
+pub spec fn ample_room(found: Repeat, fit: Fit) -> Int {
+  match fit {
+    :exact => 1
+    :whole => found.lead_in.size + found.threads.size
+    :balanced(_) => found.threads.size + 1
+  }
+}

@@ -226,7 +226,7 @@ pub spec fn are_stripes_of(stripes: [Stripe], threads: [Color]) -> Bool {
     and every i in 1..stripes.size { stripes[i - 1].color != stripes[i].color }
 }
 
-spec fn woven(stripes: [Stripe]) -> List<Color> {
+pub spec fn woven(stripes: [Stripe]) -> List<Color> {
   last = stripes.last() else return []
   woven(stripes[..stripes.size - 1]) + range_list(0, last.width).map(_ => last.color)
 }

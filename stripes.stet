@@ -5,8 +5,9 @@
 
 pub module
 
+import ./body
 import ./compiler
-import ./fit
+import ./fit { ample_room, is_fitted, lacks_turning_point }
 import ./layout
 import ./machine
 import ./plan { Plan, Position }
@@ -269,6 +270,20 @@ pub fn stripes_of(threads: [Color]) -> List<Stripe> {
 // Lays a repeat into at most `ends` ends, with `edge` on both sides, outermost stripe first. Its
 // time and memory follow the lead-in, the repeat and the number of edge stripes, and not the ends.
 pub fn lay_warp(found: Repeat, ends: Int, fit: Fit, edge: [Stripe] = []) -> Warp fails BadWarp {
+  spec room = ends - 2 * repeat.woven(edge).size
+
+  claim if succeeds { result.threads() == body.framed(result.body_threads(), edge) }
+  claim if succeeds { is_fitted(result.body_threads(), found, fit, room) }
+  claim if succeeds { result.ends == result.threads().size and result.ends <= ends }
+  claim if succeeds and fit is :balanced(_) { result.threads() == result.threads().reversed() }
+  claim if warp.has_bad_number(ends, edge) {
+    fails BadWarp.bad_number(_)
+  } else if lacks_turning_point(found, fit) {
+    fails BadWarp.no_turning_point
+  } else {
+    succeeds or (room < ample_room(found, fit) and fails BadWarp.too_few_ends(_))
+  }
+
   warp.lay(found, ends, fit, edge)
 }
 

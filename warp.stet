@@ -1,9 +1,9 @@
 // Lays a repeat into a warp, which is an edge, a body, and the edge reversed.
-import ./body { Body }
+import ./body { Body, framed }
 import ./edge { Edge }
-import ./fit { BadWarp, Fit, Room, fitted }
+import ./fit { BadWarp, Fit, Room, ample_room, fitted, is_fitted, lacks_turning_point }
 import ./machine { Color }
-import ./repeat { Repeat, Stripe }
+import ./repeat { Repeat, Stripe, woven }
 import ./winding { Winding, count_ends, wind }
 
 pub type Warp {
@@ -15,8 +15,26 @@ pub type Warp {
   edge: Edge,
   body: Body,
 }
+  claim @ends == @body.size + 2 * @edge.width
 
 pub fn lay(found: Repeat, ends: Int, fit: Fit, edge_stripes: [Stripe]) -> Warp fails BadWarp {
+  spec room = ends - 2 * woven(edge_stripes).size
+
+  claim if succeeds {
+    result.threads() == framed(result.body_threads(), edge_stripes)
+  }
+
+  claim if succeeds { is_fitted(result.body_threads(), found, fit, room) }
+  claim if succeeds { result.ends == result.threads().size and result.ends <= ends }
+  claim if succeeds and fit is :balanced(_) { result.threads() == result.threads().reversed() }
+  claim if has_bad_number(ends, edge_stripes) {
+    fails BadWarp.bad_number(_)
+  } else if lacks_turning_point(found, fit) {
+    fails BadWarp.no_turning_point
+  } else {
+    succeeds or (room < ample_room(found, fit) and fails BadWarp.too_few_ends(_))
+  }
+
   check_number(ends)
   for stripe in edge_stripes { check_number(stripe.width) }
 
@@ -34,7 +52,19 @@ fn check_number(number: Int) {
 // Returns the color of any end that's used, counting from 0.
 pub fn Warp.color_at(self, end: Int) -> Color {
   require 0 <= end < @ends
+  claim result == @threads()[end]
 
   depth = min(end, @ends - 1 - end)
   if depth < @edge.width { @edge.color_at(depth) } else { @body.color_at(end - @edge.width) }
+}
+
+// The claims above are written in terms of these definitions, which are never compiled.
+
+// Every thread of the warp, in order.
+pub spec fn Warp.threads(self) -> List<Color> { framed(@body.threads(), @edge.stripes) }
+
+pub spec fn Warp.body_threads(self) -> List<Color> { @body.threads() }
+
+pub spec fn has_bad_number(ends: Int, edge: [Stripe]) -> Bool {
+  not (1 <= ends <= 4_294_967_295 and every stripe in edge { 1 <= stripe.width <= 4_294_967_295 })
 }
