@@ -276,6 +276,17 @@ pub fn lay_warp(found: Repeat, ends: Int, fit: Fit, edge: [Stripe] = []) -> Warp
   claim if succeeds { is_fitted(result.body_threads(), found, fit, room) }
   claim if succeeds { result.ends == result.threads().size and result.ends <= ends }
   claim if succeeds and fit is :balanced(_) { result.threads() == result.threads().reversed() }
+  claim if succeeds { repeat.are_counts_of(result.end_counts, result.threads()) }
+  claim if succeeds {
+    repeat.are_stripes_of(result.winding.written(), result.threads())
+  }
+
+  claim if succeeds {
+    side = repeat.woven(edge).size
+    lead_in = if fit is :balanced(_) { 0 } else { found.lead_in.size }
+    result.winding.has_block_in(side + lead_in, result.ends - side, found.threads.size)
+  }
+
   claim if warp.has_bad_number(ends, edge) {
     fails BadWarp.bad_number(_)
   } else if lacks_turning_point(found, fit) {

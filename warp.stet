@@ -3,7 +3,7 @@ import ./body { Body, framed }
 import ./edge { Edge }
 import ./fit { BadWarp, Fit, Room, ample_room, fitted, is_fitted, lacks_turning_point }
 import ./machine { Color }
-import ./repeat { Repeat, Stripe, woven }
+import ./repeat { Repeat, Stripe, are_counts_of, are_stripes_of, woven }
 import ./winding { Winding, count_ends, wind }
 
 pub type Warp {
@@ -27,6 +27,14 @@ pub fn lay(found: Repeat, ends: Int, fit: Fit, edge_stripes: [Stripe]) -> Warp f
   claim if succeeds { is_fitted(result.body_threads(), found, fit, room) }
   claim if succeeds { result.ends == result.threads().size and result.ends <= ends }
   claim if succeeds and fit is :balanced(_) { result.threads() == result.threads().reversed() }
+  claim if succeeds { are_counts_of(result.end_counts, result.threads()) }
+  claim if succeeds { are_stripes_of(result.winding.written(), result.threads()) }
+  claim if succeeds {
+    side = woven(edge_stripes).size
+    lead_in = if fit is :balanced(_) { 0 } else { found.lead_in.size }
+    result.winding.has_block_in(side + lead_in, result.ends - side, found.threads.size)
+  }
+
   claim if has_bad_number(ends, edge_stripes) {
     fails BadWarp.bad_number(_)
   } else if lacks_turning_point(found, fit) {

@@ -1,7 +1,9 @@
 // Works out the order in which to wind a warp's stripes, without visiting each of its ends.
-import ./body { Body }
+import ./body { Body, framed }
 import ./machine { Color }
-import ./repeat { Stripe, stripes_of }
+import ./repeat { Stripe, are_counts_of, are_stripes_of, stripes_of, woven }
+
+part proofs/winding
 
 // Wind `opening`, then `block` that many `times`, and then `closing`. Each stripe is a whole stripe
 // of the warp. The block is one repeat wide, or else everything is in the opening.
@@ -11,6 +13,15 @@ pub data Winding { opening: List<Stripe>, block: List<Stripe>, times: Int, closi
 data Placement { start: Int, times: Int }
 
 pub fn wind(edge: [Stripe], body: Body) -> Winding {
+  proved require are_wide(edge) and body.size > 0
+  claim are_stripes_of(result.written(), framed(body.threads(), edge))
+  claim result.has_block_in(
+    woven(edge).size + body.lead_in.size,
+    woven(edge).size + body.size,
+    body.cycle.size,
+  )
+
+  proof woven_reversed(edge)
   Placement { start, times } = place_block(body, edge.last()?.color)
   if times == 0 {
     opening = joined(joined(edge, all_stripes(body)), edge.reversed())
@@ -18,18 +29,23 @@ pub fn wind(edge: [Stripe], body: Body) -> Winding {
   }
 
   end = start + times * body.cycle.size
-  Winding {
+  winding = Winding {
     opening: joined(edge, stripes_between(body, 0, start)),
     block: stripes_between(body, start, start + body.cycle.size),
     times,
     closing: joined(stripes_between(body, end, body.size), edge.reversed()),
   }
+
+  proof parts_make_the_warp(winding, edge, body, start, end)
+  winding
 }
 
 // Only two starts can be the best. One is right after the lead-in, which may be partway through one
 // of the cycle's stripes. The other is the next boundary, which comes again in every repeat, and so
 // does at least as well as any later one. `beside` is the color on each side of the body, if any.
 fn place_block(body: Body, beside: Color?) -> Placement {
+  claim result.start >= body.lead_in.size and can_wind(body, beside, result.start, result.times)
+
   first = body.lead_in.size
   earliest = Placement { start: first, times: times_from(body, beside, first) }
   for start in first + 1..min(first + body.cycle.size + 1, body.size) {
@@ -44,6 +60,9 @@ fn place_block(body: Body, beside: Color?) -> Placement {
 
 // Returns how many times a block that begins at `start` can be wound without splitting a stripe.
 fn times_from(body: Body, beside: Color?, start: Int) -> Int {
+  proved require body.lead_in.size <= start <= body.size
+  claim can_wind(body, beside, start, result)
+
   width = body.cycle.size
   fitting = (body.size - start) / width
   if fitting == 0 { return 0 }
@@ -52,11 +71,14 @@ fn times_from(body: Body, beside: Color?, start: Int) -> Int {
   }
 
   // Each winding ends as the first does, except that the last may run into the edge.
+  proof boundary_comes_again(body, beside, start, fitting - 1)
   if is_boundary(body, beside, start + fitting * width) { fitting } else { fitting - 1 }
 }
 
 // Whether one of the warp's stripes begins or ends just before this thread of the body.
 fn is_boundary(body: Body, beside: Color?, at: Int) -> Bool {
+  claim result == divides(body, beside, at)
+
   before = if at > 0 { body.color_at(at - 1) } else { beside }
   after = if at < body.size { body.color_at(at) } else { beside }
   before != after
@@ -65,24 +87,46 @@ fn is_boundary(body: Body, beside: Color?, at: Int) -> Bool {
 // A body with no block has at most two repeats, unless the repeat is solid. Then it can have
 // billions.
 fn all_stripes(body: Body) -> List<Stripe> {
+  claim are_stripes_of(result, body.threads())
+
   width = body.size - body.lead_in.size
   if body.cycle.size > 1 or width == 0 { return stripes_between(body, 0, body.size) }
   joined(stripes_of(body.lead_in), [Stripe { color: body.cycle[0], width }])
 }
 
 fn stripes_between(body: Body, from: Int, to: Int) -> List<Stripe> {
+  proved require 0 <= from <= to <= body.size
+  claim are_stripes_of(result, body.threads()[from..to])
+
   stripes_of(List.filled_by(to - from, at => body.color_at(from + at)))
 }
 
 // Puts one list after another, and makes any neighbors that share a color into one stripe.
 fn joined(left: [Stripe], right: [Stripe]) -> List<Stripe> {
+  proved require are_wide(left) and are_wide(right)
+  claim are_stripes_of(result, woven(left) + woven(right))
+
   var stripes = List<Stripe>()
-  for stripe in left { add(edit stripes, stripe) }
-  for stripe in right { add(edit stripes, stripe) }
+  add_all(edit stripes, left)
+  add_all(edit stripes, right)
   stripes
 }
 
+fn add_all(edit stripes: List<Stripe>, more: [Stripe]) {
+  proved require are_stripes_of(stripes, woven(stripes)) and are_wide(more)
+  claim are_stripes_of(stripes, woven(old stripes) + woven(more))
+
+  for at, stripe in more {
+    invariant are_stripes_of(stripes, woven(old stripes) + woven(more[..at]))
+
+    add(edit stripes, stripe)
+  }
+}
+
 fn add(edit stripes: List<Stripe>, stripe: Stripe) {
+  proved require are_stripes_of(stripes, woven(stripes)) and stripe.width > 0
+  claim are_stripes_of(stripes, woven(old stripes) + woven([stripe]))
+
   if edit stripes.last() is some(last) and last.color == stripe.color {
     last.width += stripe.width
   } else {
@@ -92,15 +136,46 @@ fn add(edit stripes: List<Stripe>, stripe: Stripe) {
 
 // Totals the ends of each color, in the order that the colors first appear.
 pub fn count_ends(winding: Winding) -> Map<Color, Int> {
+  proved require are_wide(winding.written()) and (winding.times > 0 or winding.block.is_empty())
+  claim are_counts_of(result, woven(winding.written()))
+
   var counts = Map<Color, Int>()
   tally(edit counts, winding.opening, 1)
   tally(edit counts, winding.block, winding.times)
   tally(edit counts, winding.closing, 1)
+  proof tallies_are_counts(counts, winding)
   counts
 }
 
 fn tally(edit counts: Map<Color, Int>, stripes: [Stripe], times: Int) {
+  claim every color: Color {
+    counts.has(color) == ((old counts).has(color) or has_color(stripes, color))
+      and (counts.get(color) else 0)
+        == ((old counts).get(color) else 0) + ends_of(stripes, color) * times
+  }
+
   for stripe in stripes {
     counts.get_or_insert(stripe.color, 0) += stripe.width * times
   }
+}
+
+// The claims above are written in terms of these definitions, which are never compiled.
+
+// Every stripe, in the order that it's wound.
+pub spec fn Winding.written(self) -> List<Stripe> { @opening + wound(@block, @times) + @closing }
+
+spec fn wound(block: [Stripe], times: Int) -> List<Stripe> {
+  if times <= 0 { [] } else { wound(block, times - 1) + block }
+}
+
+// The block has this width and is wound within the ends `from..to`, or else there's only an
+// opening.
+pub spec fn Winding.has_block_in(self, from: Int, to: Int, width: Int) -> Bool {
+  if @times == 0 { return @block.size == 0 and @closing.size == 0 }
+  start = woven(@opening).size
+  @times > 0 and woven(@block).size == width and from <= start and start + @times * width <= to
+}
+
+spec fn are_wide(stripes: [Stripe]) -> Bool {
+  every stripe in stripes { stripe.width > 0 }
 }
