@@ -1,5 +1,5 @@
 # stripes
-Endless streams of colored threads that stretch, interleave, mirror and count one another, and a machine that finds where a stripe sequence truly begins to repeat. It's a Stet package. Add it to a program with `stet add DIR loom/stripes`, where DIR is this folder.
+Endless streams of colored threads that stretch, interleave, mirror and count one another, and a machine that finds where a stripe sequence truly begins to repeat. It also lays that repeat into a warp. It's a Stet package. Add it to a program with `stet add DIR loom/stripes`, where DIR is this folder.
 
 ```stet
 import loom/stripes { colors, compile, counts, find_repeat }
@@ -24,7 +24,7 @@ fn main() {
   }
 }
 ```
-The border has two threads, but the lead-in has only one, since the gold thread already belongs to the repeat. demo/main.stet designs a strip of kente, and prints it as stripes.
+The border has two threads, but the lead-in has only one, since the gold thread already belongs to the repeat. demo/main.stet designs a strip of kente, and prints its repeat and a warp.
 
 ## Building streams
 A stream holds either colors or counts, and each call below works on both, so widths can be mirrored or stretched too. A stream has no position: each use of it starts from its beginning. Here letters stand for colors, and each list goes around forever.
@@ -55,6 +55,37 @@ The budget has to follow the *state*, which has a lead-in and a loop of its own.
 
 In bench/main.stet, a step takes about 3 ns, and a repeat of 34 million threads is found and counted in about 1 s.
 
+## Laying a warp
+`lay_warp(repeat, ends, fit, edge)` fits a found repeat to a loom. The warp is the edge, a body, and the edge reversed, so the body's room is the ends less both edges. The edge is a list of stripes, outermost first, and can be left out. With the repeat from above:
+
+```stet
+warp = stripes.lay_warp(repeat, 100, :balanced(:wider), [stripes.Stripe { color: black, width: 4 }])
+Console.print("{warp.end_counts[gold]} of {warp.ends} ends")  // 60 of 100 ends
+Console.print("wind the block {warp.winding.times} times")    // wind the block 15 times
+```
+
+| Fit | The body | It needs room for |
+|-|-|-|
+| `:exact` | The stream from its beginning, cut off where the room ends | One thread |
+| `:whole` | The lead-in, and as many whole repeats as fit | The lead-in and one repeat |
+| `:balanced(:first)`, `:balanced(:second)` | The widest run that's centered on that turning point, with no lead-in | Such a run that's at least one repeat wide |
+| `:balanced(:wider)` | The wider of those two, or the first on a tie | Either of them |
+
+A turning point is a place, on a thread or between two, about which the endless repeat reads the same both ways. A repeat has two or none, and they're counted from just before its first thread.
+
+A warp has:
+- `ends`, the number that it uses. A whole or balanced warp may use fewer than it was given.
+- `color_at(end)`, for any of those, counting from 0.
+- `end_counts`, the ends of each color in the whole warp, in order of first appearance. A color that the warp doesn't use isn't there, so look it up with `get`.
+- `winding`, which has `opening` stripes, a `block` to wind that many `times`, and `closing` stripes. Each is a whole stripe of the warp. The block is one repeat wide, and lies in the body after any lead-in. It's wound as many times as possible, and begins earliest on a tie. If there's no such block, everything is in the opening, and `times` is 0.
+
+It fails with a `BadWarp`, the first of these that applies:
+1. `:bad_number(n)`, if the ends or an edge stripe's width is outside 1 to 4,294,967,295.
+2. `:no_turning_point`, for a balanced fit of a repeat that has none.
+3. `:too_few_ends(needed)`, with the least number that would do. A very wide edge can need more than you're allowed to ask for.
+
+Time and memory follow the lead-in, the repeat and the number of edge stripes, and not the ends. A repeat of ten million threads is laid into four billion ends in under half a second, or in 1.5 s if it has five million colors.
+
 ## What's proved
 **The calls.** For any design, at every position:
 - Each call in the table gives the stream that's described there. Its claim in stripes.stet says just how.
@@ -74,6 +105,15 @@ In bench/main.stet, a step takes about 3 ns, and a repeat of 34 million threads 
 
 Those budgets are measured by the machine's own state and instructions. Nothing is proved about how large they are for a given design.
 
+**The warp.** If `lay_warp` gives one:
+- It's the edge, a body and the edge reversed, and `color_at` gives each of its ends. It never has more ends than were given.
+- An exact or whole body is the one in the table. A balanced body is at least a repeat wide, and is the widest run that fits around some turning point. Which turning point is only tested.
+- A balanced warp reads the same from either side.
+- The winding order, written out, is the warp thread for thread, and never splits a stripe. A block is one repeat wide, and is wound in the body after any lead-in. That the best block is chosen, or any at all, is only tested.
+- `end_counts` has exactly the warp's colors, each with its number of ends.
+
+A request is refused for a bad number just if it has one. Otherwise it's refused for having no turning point just if it's balanced and the repeat has none. It's refused for too few ends only if there's no room for what the table asks, or for a balanced fit, for a repeat and one thread more.
+
 **The rest.**
 - `colors`, `counts` and `interleave` fail just for an empty list or a count that's out of range.
 - `compile` fails just when the machine would be larger than `max_bytes`. That counts 24 bytes for an instruction, and 4 for a register or a value in a cycle. It leaves out the memory that compiling itself takes.
@@ -90,11 +130,13 @@ The proofs go from the calls to a plan (plan.stet), to the instructions that it'
 - How much room a reverse or a mirror is given. The proofs show that it's enough, but would allow too much. The default limit is only tested too.
 - The exact step at which `:unknown` turns into an answer, for a few small designs, and that a larger budget never loses an answer.
 - Readers and searches that share a machine on several cores at once.
-- The order of `thread_counts`, and which failure each refusal gives.
+- The order of `thread_counts`, and which failure each refusal of a stream gives.
+- Which turning point a warp is centered on, that its block is wound the most times and begins earliest, the order of `end_counts`, the number in a refusal, and whether a balanced fit is given when the room is exactly one repeat. Small warps for every two-color repeat of up to six threads, and random larger ones, are compared with a plain model that tries every choice.
+- That laying a warp ends, doesn't panic, and takes no memory for its ends. That's tried up to the most ends, a repeat of ten million threads, and a million edge stripes.
 
-Speed is only measured, by the benchmark.
+Speed is only measured, by the benchmark, and by hand for warps.
 
 ## What's checked at run time
-- That `max_steps` and positions aren't negative.
+- That `max_steps` and positions aren't negative, and that an end given to `color_at` is one that the warp uses.
 - That a stream which is used as widths or lengths was built without a 0. The proofs rely on this check, which no stream that the calls can make should fail.
 - That the compiler filled every address, and any index or sum that isn't proved safe.
