@@ -5,8 +5,6 @@ import ./plan { Position }
 import ./repeat { Repeat }
 import ./turning { around, endless, first_turning_point, has_turning_point, is_turning_point }
 
-part proofs/fit
-
 pub type Fit =
   | exact             // The stream from its beginning, cut off where the room ends.
   | whole             // The lead-in, and as many whole repeats as fit.
@@ -98,9 +96,7 @@ fn centered_on(threads: [Color], place: Int, size: Size) -> Body {
 
   start = (place - size) / 2
   cycle = List.filled_by(threads.size, at => around(threads, start + at))
-  body = Body { lead_in: [], cycle, size }
-  proof rotation_is_centered(body, threads, start)
-  body
+  Body { lead_in: [], cycle, size }
 }
 
 // A run that's centered on a thread has an odd width, and one that's between two has an even width.

@@ -31,7 +31,11 @@ pub fn first_turning_point(threads: [Color]) -> Int? {
   var ahead = 0, behind = 0, matched = 0
   while ahead < threads.size and behind < threads.size {
     invariant ahead >= 0 and behind >= 0 and 0 <= matched <= threads.size
+
+    // The two readings agree so far.
     invariant readings_match(threads, ahead, behind, matched)
+
+    // If there's a turning point, the reading that sorts first is never dropped, so it's found.
     invariant keeps_least(threads, ahead, behind)
 
     if matched == threads.size {

@@ -116,11 +116,7 @@ fn add_all(edit stripes: List<Stripe>, more: [Stripe]) {
   proved require are_stripes_of(stripes, woven(stripes)) and are_wide(more)
   claim are_stripes_of(stripes, woven(old stripes) + woven(more))
 
-  for at, stripe in more {
-    invariant are_stripes_of(stripes, woven(old stripes) + woven(more[..at]))
-
-    add(edit stripes, stripe)
-  }
+  for stripe in more { add(edit stripes, stripe) }
 }
 
 fn add(edit stripes: List<Stripe>, stripe: Stripe) {

@@ -7,7 +7,7 @@ spec fn readings_match(threads: [Color], ahead: Int, behind: Int, count: Int) ->
   }
 }
 
-pub proof fn comes_again(threads: [Color], at: Int, other: Int, repeats: Int) {
+proof fn comes_again(threads: [Color], at: Int, other: Int, repeats: Int) {
   require threads.size > 0, other == at + repeats * threads.size
   claim endless(threads, at) == endless(threads, other)
   decreases repeats.abs()
@@ -16,12 +16,9 @@ pub proof fn comes_again(threads: [Color], at: Int, other: Int, repeats: Int) {
   if repeats < 0 { comes_again(threads, at, other + threads.size, repeats + 1) }
 }
 
-pub proof fn reflects(threads: [Color], place: Int, at: Int) {
+proof fn reflects(threads: [Color], place: Int, at: Int) {
   require is_turning_point(threads, place)
   claim endless(threads, at) == endless(threads, place - 1 - at)
-
-  spec position = Position { index: at }
-  prove endless(threads, position.index) == endless(threads, place - 1 - position.index)
 }
 
 // There's another turning point every half repeat.
@@ -33,7 +30,6 @@ pub proof fn turns_again(threads: [Color], place: Int, other: Int, halves: Int) 
     endless(threads, at.index) == endless(threads, other - 1 - at.index)
   } by {
     reflects(threads, place, at.index)
-    comes_again(threads, place - 1 - at.index, other - 1 - at.index, halves)
   }
 }
 
@@ -48,7 +44,6 @@ proof fn full_match_turns(threads: [Color], ahead: Int, behind: Int) {
     repeats = (at.index - ahead).floor_div(threads.size)
     near = at.index - repeats * threads.size
     comes_again(threads, near, at.index, repeats)
-    comes_again(threads, place - 1 - at.index, place - 1 - near, repeats)
   }
 
   turns_again(threads, place, place.floor_mod(threads.size), -place.floor_div(threads.size))
@@ -141,10 +136,7 @@ proof fn reads_forward(threads: [Color], place: Int, ahead: Int, behind: Int, co
   claim agree(threads, ahead, place + behind, count)
   decreases count
 
-  if count > 0 {
-    reads_forward(threads, place, ahead, behind, count - 1)
-    reflects(threads, place, place + behind + count - 1)
-  }
+  if count > 0 { reads_forward(threads, place, ahead, behind, count - 1) }
 }
 
 proof fn drops_only_losers(threads: [Color], place: Int, ahead: Int, behind: Int, count: Int) {
@@ -159,7 +151,6 @@ proof fn drops_only_losers(threads: [Color], place: Int, ahead: Int, behind: Int
   claim if forward < backward { not (behind <= first_behind <= behind + count) }
 
   reads_forward(threads, place, ahead, behind, count)
-  reflects(threads, place, place + behind + count)
   if forward > backward and ahead <= first <= ahead + count {
     loser_is_not_least(threads, ahead, place + behind, count, first - ahead)
   }

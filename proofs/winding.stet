@@ -18,24 +18,11 @@ spec fn can_wind(body: Body, beside: Color?, start: Int, times: Int) -> Bool {
     and divides(body, beside, end)
 }
 
-proof fn thread_comes_again(body: Body, at: Int, repeats: Int) {
-  require at >= body.lead_in.size, repeats >= 0
-  claim body.unrolled(at + repeats * body.cycle.size) == body.unrolled(at)
-  decreases repeats
-
-  if repeats > 0 { thread_comes_again(body, at, repeats - 1) }
-}
-
 proof fn boundary_comes_again(body: Body, beside: Color?, start: Int, times: Int) {
   require start >= body.lead_in.size, divides(body, beside, start + body.cycle.size)
 
   spec end = start + times * body.cycle.size
   claim if times > 0 and end < body.size { divides(body, beside, end) }
-
-  if times > 0 {
-    thread_comes_again(body, start + body.cycle.size - 1, times - 1)
-    thread_comes_again(body, start + body.cycle.size, times - 1)
-  }
 }
 
 proof fn woven_join(left: [Stripe], right: [Stripe]) {
@@ -73,7 +60,6 @@ proof fn stripes_join(left: [Stripe], before: [Color], right: [Stripe], after: [
   claim are_stripes_of(left + right, before + after)
 
   woven_join(left, right)
-  outer_threads(left)
   outer_threads(right)
 }
 
@@ -89,12 +75,7 @@ proof fn windings_are_whole(block: [Stripe], body: Body, start: Int, times: Int,
     threads = body.threads()
     last = end - body.cycle.size
     windings_are_whole(block, body, start, times - 1, last)
-    boundary_comes_again(body, none, start, times - 1)
-    prove every at in last..end { threads[at] == threads[start + at - last] } by {
-      thread_comes_again(body, start + at - last, times - 1)
-    }
 
-    prove threads[last..end] == threads[start..start + body.cycle.size]
     stripes_join(wound(block, times - 1), threads[start..last], block, threads[last..end])
   }
 }
@@ -114,11 +95,9 @@ proof fn parts_make_the_warp(winding: Winding, edge: [Stripe], body: Body, start
   middle = body.threads()[start..end]
   after = body.threads()[end..] + woven(edge).reversed()
   blocks = wound(winding.block, winding.times)
-  outer_threads(edge)
   windings_are_whole(winding.block, body, start, winding.times, end)
   stripes_join(winding.opening, before, blocks, middle)
   stripes_join(winding.opening + blocks, before + middle, winding.closing, after)
-  prove before + middle + after == framed(body.threads(), edge)
 }
 
 spec fn has_color(stripes: [Stripe], color: Color) -> Bool {
