@@ -1,12 +1,11 @@
 # Notes
 
 ## Open questions
-- **May a block that's wound once begin and end with the same color?** It may, since it never comes
-  around, and each of its stripes is a whole stripe of the warp. So `aba` in 3 ends is the block
-  1 a, 1 b, 1 a, wound once, and `a` in 1 end is the block 1 a.
-- **What should "too few ends" give when no allowed number would do?** It gives the number that the
-  request really needs, even above 4,294,967,295, though asking for that many is then refused. An
-  edge of 3,000,000,000 threads needs 6,000,000,001 ends.
+- **What if two yarns become one, and the colorway then repeats sooner than its original?** The
+  ticket has no such case, but it calls a colorway "a found repeat like any other", so rule 2 holds
+  for it. `abac` with c to b gives the repeat `ab`, with counts 1 a and 1 b. Lead-in `x` and repeat
+  `aab`, with x to b, give no lead-in and the repeat `baa`. The thread at each position is the same
+  either way, but the counts, a whole or balanced warp, and a winding order follow the shorter form.
 
 ## Rules that must always hold
 1. The lead-in, and then the repeat laid end to end, is my stream, thread for thread, forever.
@@ -22,6 +21,12 @@
 10. A balanced warp reads the same from either side.
 11. Laying a warp takes time and memory for the lead-in, the repeat and the number of edge stripes,
     however many ends there are.
+12. At every position, a colorway has my original thread, with its yarn swapped as I asked. The
+    swaps happen all at once, so no thread is swapped twice.
+13. A colorway is a found repeat like any other, so rules 1 to 3 hold for it and its swapped stream.
+14. Making a colorway leaves the repeat that I started from unchanged.
+15. A list of swaps is refused just if it names an old color twice, and I'm told the first color to
+    be named a second time.
 
 ## Other rules
 - Streams "count one another" in two ways. A stream of counts sets the widths and piece lengths of
@@ -44,3 +49,7 @@
 - Neighboring edge stripes may share a color, and are wound as one stripe.
 - If a warp's request has several bad numbers, the refusal gives the ends if they're bad, and
   otherwise the outermost bad width.
+- A block that's wound just once may begin and end with the same color, since it never comes around.
+  So `aba` in 3 ends is the block 1 a, 1 b, 1 a, wound once, and `a` in 1 end is the block 1 a.
+- "Too few ends" gives the number that the request really needs, even above 4,294,967,295, though
+  asking for that many is then refused. An edge of 3,000,000,000 threads needs 6,000,000,001 ends.
