@@ -16,30 +16,53 @@ pub type Repeat {
 
 pub data Stripe { color: Color, width: Int }
 
-// A machine's stream, which is known to come around every `size` threads from `start` on.
-pub data Loop { machine: Machine, start: Int, size: Int }
+// A stream that's known to come around every `size` threads from `start` on.
+pub data Loop { source: ProofOnly<Source>, start: Int, size: Int }
 
 // Returns the stream's thread at any position, counting from 0.
 pub fn Repeat.thread_at(self, position: Int) -> Color {
   require position >= 0
   claim result == @unrolled(position)
 
-  if position < @lead_in.size { return @lead_in[position] }
-  @threads[(position - @lead_in.size) % @threads.size]
+  thread_of(@lead_in, @threads, position)
 }
 
-// Takes a loop that starts as early as it can, and returns the stream's shortest repeat.
-pub fn shortest(stream: Loop) -> Repeat {
-  proved require stream.is_valid() and stream.starts_earliest()
-  claim reproduces(result, stream.machine)
-  claim is_shortest(result, stream.machine)
+fn thread_of(lead_in: [Color], cycle: [Color], position: Int) -> Color {
+  if position < lead_in.size { return lead_in[position] }
+  cycle[(position - lead_in.size) % cycle.size]
+}
+
+// Takes a machine's loop that starts as early as it can, and returns the stream's shortest repeat.
+pub fn shortest(machine: Machine, stream: Loop) -> Repeat {
+  proved require stream.is_of(machine) and stream.is_valid() and stream.starts_earliest()
+  claim reproduces(result, :machine(machine))
+  claim is_shortest(result, :machine(machine))
   claim result.is_counted()
   claim result.lead_in.size == stream.start and result.threads.size <= stream.size
 
-  var reader = stream.machine.reader()
+  var reader = machine.reader()
   lead_in = reader.read(stream.start)
-  threads = read_period(stream, reader)
+  as_repeat(stream, lead_in, read_period(stream, reader))
+}
 
+// Returns the shortest repeat of the stream that's `lead_in`, and then `cycle` laid end to end.
+pub fn shortest_of(lead_in: [Color], cycle: [Color]) -> Repeat {
+  require cycle.size > 0
+
+  // The end of the lead-in belongs to the repeat, as far back as it matches the thread a cycle on.
+  var start = lead_in.size
+  while start > 0 and lead_in[start - 1] == thread_of(lead_in, cycle, start - 1 + cycle.size) {
+    start -= 1
+  }
+
+  stream = Loop { source: proof_only(:lists(lead_in, cycle)), start, size: cycle.size }
+  threads = List.filled_by(cycle.size, at => thread_of(lead_in, cycle, start + at))
+  period = next_period(stream, threads, 1)
+  as_repeat(stream, lead_in[..start], threads[..period])
+}
+
+// Takes the threads before a loop and those of its shortest period, and counts their colors.
+fn as_repeat(stream: Loop, take lead_in: List<Color>, take threads: List<Color>) -> Repeat {
   prove every from: Position {
     every size: Position {
       if from.index >= 0 and size.index > 0 and stream.repeats(from.index, size.index) {
@@ -88,13 +111,13 @@ pub fn stripes_of(threads: [Color]) -> List<Stripe> {
 // Reads once around the loop, and returns the shortest piece that makes it when it's laid end to
 // end. The loop may be far too long to hold, so a thread that fits the period so far isn't kept.
 fn read_period(stream: Loop, take reader: Reader) -> List<Color> {
-  proved require stream.is_valid() and reader.is_at(stream.machine, stream.start)
+  proved require stream.is_valid() and stream.has_reader_at(reader, 0)
   claim stream.begins_with(result) and stream.may_have_period(result.size)
   claim stream.repeats(stream.start, result.size)
 
   var kept = List<Color>(), period = 1
   for at in 0..stream.size {
-    invariant reader.is_at(stream.machine, stream.start + at) and stream.begins_with(kept)
+    invariant stream.has_reader_at(reader, at) and stream.begins_with(kept)
     invariant stream.may_have_period(period) and stream.agrees(period, at - period)
 
     // The period only grows, so this never holds more than two repeats.
@@ -173,6 +196,19 @@ fn first_mismatch(threads: [Color], shift: Size) -> Size? {
 
 // The claims above are written in terms of these definitions, which are never compiled.
 
+// Where a stream's threads come from.
+pub spec type Source = machine(Machine) | lists(lead_in: List<Color>, cycle: List<Color>)
+
+pub spec fn Source.thread(self, index: Int) -> Color {
+  match self {
+    :machine(machine) => machine.thread(index)
+    :lists(lead_in, cycle) => {
+      if index < 0 or cycle.size == 0 { return 0 }
+      if index < lead_in.size { lead_in[index] } else { cycle[(index - lead_in.size) % cycle.size] }
+    }
+  }
+}
+
 // The thread at any position, once the repeat is laid end to end after the lead-in.
 pub spec fn Repeat.unrolled(self, index: Int) -> Color {
   if index < 0 { return 0 }
@@ -183,30 +219,28 @@ pub spec fn Repeat.unrolled(self, index: Int) -> Color {
   }
 }
 
-// The lead-in, and then the repeat laid end to end, is the machine's stream at every position.
-pub spec fn reproduces(found: Repeat, machine: Machine) -> Bool {
+// The lead-in, and then the repeat laid end to end, is the source's stream at every position.
+pub spec fn reproduces(found: Repeat, source: Source) -> Bool {
   every at: Position {
-    if at.index >= 0 { machine.thread(at.index) == found.unrolled(at.index) }
+    if at.index >= 0 { source.thread(at.index) == found.unrolled(at.index) }
   }
 }
 
 // However else the stream repeats, neither that repeat nor its lead-in is shorter.
-pub spec fn is_shortest(found: Repeat, machine: Machine) -> Bool {
+pub spec fn is_shortest(found: Repeat, source: Source) -> Bool {
   every from: Position {
     every period: Position {
-      if from.index >= 0 and period.index > 0 and repeats(machine, from.index, period.index) {
+      if from.index >= 0 and period.index > 0 and repeats(source, from.index, period.index) {
         period.index >= found.threads.size and from.index >= found.lead_in.size
       }
     }
   }
 }
 
-pub spec fn repeats(machine: Machine, from: Int, period: Int) -> Bool {
+pub spec fn repeats(source: Source, from: Int, period: Int) -> Bool {
   opaque
   every at: Position {
-    if at.index >= from {
-      machine.thread(at.index) == machine.thread(at.index + period)
-    }
+    if at.index >= from { source.thread(at.index) == source.thread(at.index + period) }
   }
 }
 
@@ -237,9 +271,16 @@ pub spec fn Loop.starts_earliest(self) -> Bool {
   @start == 0 or @thread(@start - 1) != @thread(@start - 1 + @size)
 }
 
-spec fn Loop.thread(self, index: Int) -> Color { @machine.thread(index) }
+pub spec fn Loop.is_of(self, machine: Machine) -> Bool { identical(@source, :machine(machine)) }
 
-spec fn Loop.repeats(self, from: Int, period: Int) -> Bool { repeats(@machine, from, period) }
+// Whether the reader is `offset` threads into the loop.
+spec fn Loop.has_reader_at(self, reader: Reader, offset: Int) -> Bool {
+  @source is :machine(machine) and reader.is_at(machine, @start + offset)
+}
+
+spec fn Loop.thread(self, index: Int) -> Color { @source.thread(index) }
+
+spec fn Loop.repeats(self, from: Int, period: Int) -> Bool { repeats(@source, from, period) }
 
 spec fn Loop.begins_with(self, threads: [Color]) -> Bool {
   every at, thread in threads { thread == @thread(@start + at) }

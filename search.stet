@@ -12,8 +12,8 @@ pub type Outcome = found(Repeat) | unknown
 data Sighting { start: ProofOnly<Position>, size: Int }
 
 pub fn find_repeat(machine: Machine, max_steps: Int) -> Outcome {
-  claim if result is :found(found) { reproduces(found, machine) }
-  claim if result is :found(found) { is_shortest(found, machine) }
+  claim if result is :found(found) { reproduces(found, :machine(machine)) }
+  claim if result is :found(found) { is_shortest(found, :machine(machine)) }
   claim if result is :found(found) { found.is_counted() }
   claim if budget_is_enough(machine, max_steps) { result is :found(_) }
   claim if result is :found(found) { is_within_budget(found, machine, max_steps) }
@@ -21,7 +21,8 @@ pub fn find_repeat(machine: Machine, max_steps: Int) -> Outcome {
 
   sighting = find_loop(machine, max_steps) else return :unknown
   start = find_lead_in(machine, sighting)
-  :found(repeat.shortest(Loop { machine, start, size: sighting.size }))
+  stream = Loop { source: proof_only(:machine(machine)), start, size: sighting.size }
+  :found(repeat.shortest(machine, stream))
 }
 
 // Returns a state that comes around and how long it takes, or none if the steps run out first.
@@ -67,7 +68,7 @@ fn find_loop(machine: Machine, max_steps: Int) -> Sighting? {
 // readers that are one loop apart, and none can differ once they have the same state.
 fn find_lead_in(machine: Machine, sighting: Sighting) -> Int {
   proved require comes_around(machine, sighting.states())
-  claim 0 <= result <= sighting.start.index and repeats(machine, result, sighting.size)
+  claim 0 <= result <= sighting.start.index and repeats(:machine(machine), result, sighting.size)
   claim result == 0 or machine.thread(result - 1) != machine.thread(result - 1 + sighting.size)
   claim terminates
 

@@ -250,8 +250,8 @@ pub fn compile(stream: Stream<Color>, max_bytes: u32 = default_max_bytes) -> Mac
 // three times as many again, and holds the lead-in and at most two repeats.
 pub fn find_repeat(machine: Machine, max_steps: Int) -> Outcome {
   require max_steps >= 0
-  claim if result is :found(found) { repeat.reproduces(found, machine) }
-  claim if result is :found(found) { repeat.is_shortest(found, machine) }
+  claim if result is :found(found) { repeat.reproduces(found, :machine(machine)) }
+  claim if result is :found(found) { repeat.is_shortest(found, :machine(machine)) }
   claim if result is :found(found) { found.is_counted() }
   claim if search.budget_is_enough(machine, max_steps) { result is :found(_) }
   claim if result is :found(found) { search.is_within_budget(found, machine, max_steps) }

@@ -22,7 +22,7 @@ proof fn threads_repeat(machine: Machine, states: StateLoop, from: Int) {
     machine.thread(at) == machine.thread(at + states.size)
   }
 
-  claim repeats(machine, from, states.size)
+  claim repeats(:machine(machine), from, states.size)
 
   prove every at: Position {
     if at.index >= from {
