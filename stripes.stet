@@ -1,11 +1,13 @@
 // Endless streams of colored threads, and a machine that finds where they begin to repeat.
 //
 // Build a stream from `colors` and `counts`, and `compile` it. Then read threads from the machine,
-// or pass it to `find_repeat`. `lay_warp` fits the repeat to a loom.
+// or pass it to `find_repeat`. `swap_yarns` makes a colorway of the repeat, and `lay_warp` fits a
+// repeat to a loom.
 
 pub module
 
 import ./body
+import ./colorway
 import ./compiler
 import ./fit { ample_room, is_fitted, lacks_turning_point }
 import ./layout
@@ -30,6 +32,8 @@ pub type Fit = fit.Fit
 pub type Warp = warp.Warp
 pub type Winding = winding.Winding
 pub type BadWarp = fit.BadWarp
+pub type Swap = colorway.Swap
+pub type SwappedTwice = colorway.SwappedTwice
 
 // A width, or the length of a piece. It's never 0, so every stream always has a next thread.
 pub type Count = distinct u32 where it >= 1
@@ -265,6 +269,12 @@ pub fn stripes_of(threads: [Color]) -> List<Stripe> {
   claim repeat.are_stripes_of(result, threads)
 
   repeat.stripes_of(threads)
+}
+
+// Makes a colorway of a repeat, by making all of the swaps at once. Like any found repeat, it's as
+// short as it can be, so it may be shorter than the original if two yarns become one.
+pub fn swap_yarns(found: Repeat, swaps: [Swap]) -> Repeat fails SwappedTwice {
+  colorway.swap_yarns(found, swaps)
 }
 
 // Lays a repeat into at most `ends` ends, with `edge` on both sides, outermost stripe first. Its

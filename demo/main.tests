@@ -1,3 +1,4 @@
+import stripes { Swap, swap_yarns }
 import system { FakeLog, FakeStdout }
 
 const band = "4 gold, 2 green, 2 red, 2 green, 4 gold"
@@ -37,4 +38,18 @@ test "with no turning point asked for, the kente is centered on its thick line" 
   expect written(warp.winding.block) == "1 black, {band}, 3 black, {band}"
   expect warp.winding.times == 7
   expect written(warp.winding.closing) == "1 black, 1 gold, 6 black"
+}
+
+test "the kente in white and blue is laid into the same balanced warp" {
+  white: Color = 0xffffff
+  blue: Color = 0x1d4ed8
+  :found(repeat) = find_repeat(compile(design()), 10_000) else panic("the budget is enough")
+  colorway = swap_yarns(repeat, [Swap { from: gold, to: white }, Swap { from: red, to: blue }])
+  expect written(stripes_of(colorway.lead_in)) == "5 black"
+  expect colorway.thread_counts.keys() == [black, white, green, blue]
+  expect colorway.thread_counts.values() == [4, 16, 8, 4]
+
+  warp = lay_warp(colorway, 240, :balanced(:second), [Stripe { color: black, width: 6 }])
+  expect warp.ends == 239 and warp.end_counts.keys() == [black, white, green, blue]
+  expect warp.end_counts.values() == [43, 112, 56, 28]
 }
