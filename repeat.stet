@@ -28,6 +28,9 @@ pub fn Repeat.thread_at(self, position: Int) -> Color {
 }
 
 fn thread_of(lead_in: [Color], cycle: [Color], position: Int) -> Color {
+  proved require cycle.size > 0 and position >= 0
+  claim result == Source.lists(lead_in, cycle).thread(position)
+
   if position < lead_in.size { return lead_in[position] }
   cycle[(position - lead_in.size) % cycle.size]
 }
@@ -48,21 +51,38 @@ pub fn shortest(machine: Machine, stream: Loop) -> Repeat {
 // Returns the shortest repeat of the stream that's `lead_in`, and then `cycle` laid end to end.
 pub fn shortest_of(lead_in: [Color], cycle: [Color]) -> Repeat {
   require cycle.size > 0
+  spec source = Source.lists(lead_in, cycle)
+  claim reproduces(result, source) and is_shortest(result, source) and result.is_counted()
+  claim result.lead_in.size <= lead_in.size and result.threads.size <= cycle.size
+  claim terminates
 
   // The end of the lead-in belongs to the repeat, as far back as it matches the thread a cycle on.
   var start = lead_in.size
   while start > 0 and lead_in[start - 1] == thread_of(lead_in, cycle, start - 1 + cycle.size) {
+    invariant 0 <= start <= lead_in.size
+    invariant every at in start..lead_in.size {
+      source.thread(at) == source.thread(at + cycle.size)
+    }
+
     start -= 1
   }
 
-  stream = Loop { source: proof_only(:lists(lead_in, cycle)), start, size: cycle.size }
+  stream = Loop { source: proof_only(source), start, size: cycle.size }
   threads = List.filled_by(cycle.size, at => thread_of(lead_in, cycle, start + at))
+  proof lists_repeat(lead_in, cycle, start)
   period = next_period(stream, threads, 1)
+  proof divisor_repeats(stream, period, stream.size / period)
   as_repeat(stream, lead_in[..start], threads[..period])
 }
 
 // Takes the threads before a loop and those of its shortest period, and counts their colors.
 fn as_repeat(stream: Loop, take lead_in: List<Color>, take threads: List<Color>) -> Repeat {
+  proved require stream.is_valid() and stream.starts_earliest() and stream.follows(lead_in)
+  proved require stream.begins_with(threads) and stream.may_have_period(threads.size)
+  proved require stream.repeats(stream.start, threads.size)
+  claim reproduces(result, stream.source) and is_shortest(result, stream.source)
+  claim result.is_counted() and result.lead_in == lead_in and result.threads == threads
+
   prove every from: Position {
     every size: Position {
       if from.index >= 0 and size.index > 0 and stream.repeats(from.index, size.index) {
@@ -281,6 +301,10 @@ spec fn Loop.has_reader_at(self, reader: Reader, offset: Int) -> Bool {
 spec fn Loop.thread(self, index: Int) -> Color { @source.thread(index) }
 
 spec fn Loop.repeats(self, from: Int, period: Int) -> Bool { repeats(@source, from, period) }
+
+spec fn Loop.follows(self, lead_in: [Color]) -> Bool {
+  lead_in.size == @start and every at, thread in lead_in { thread == @thread(at) }
+}
 
 spec fn Loop.begins_with(self, threads: [Color]) -> Bool {
   every at, thread in threads { thread == @thread(@start + at) }
