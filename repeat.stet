@@ -52,7 +52,7 @@ pub fn shortest(machine: Machine, stream: Loop) -> Repeat {
 pub fn shortest_of(lead_in: [Color], cycle: [Color]) -> Repeat {
   require cycle.size > 0
   spec source = Source.lists(lead_in, cycle)
-  claim reproduces(result, source) and is_shortest(result, source) and result.is_counted()
+  claim reproduces(result, source) and result.is_reduced() and result.is_counted()
   claim result.lead_in.size <= lead_in.size and result.threads.size <= cycle.size
   claim terminates
 
@@ -263,6 +263,9 @@ pub spec fn repeats(source: Source, from: Int, period: Int) -> Bool {
     if at.index >= from { source.thread(at.index) == source.thread(at.index + period) }
   }
 }
+
+// The stream that this spells out has no shorter repeat or lead-in.
+pub spec fn Repeat.is_reduced(self) -> Bool { is_shortest(self, :lists(@lead_in, @threads)) }
 
 pub spec fn Repeat.is_counted(self) -> Bool { are_counts_of(@thread_counts, @threads) }
 

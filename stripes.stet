@@ -274,6 +274,16 @@ pub fn stripes_of(threads: [Color]) -> List<Stripe> {
 // Makes a colorway of a repeat, by making all of the swaps at once. Like any found repeat, it's as
 // short as it can be, so it may be shorter than the original if two yarns become one.
 pub fn swap_yarns(found: Repeat, swaps: [Swap]) -> Repeat fails SwappedTwice {
+  claim fails == colorway.names_a_color_twice(swaps)
+  claim if fails SwappedTwice(failure) { colorway.is_first_named_twice(failure.color, swaps) }
+  claim if succeeds { colorway.is_colorway(result, found, swaps) }
+  claim if succeeds { result.is_reduced() and result.is_counted() }
+  claim if succeeds {
+    result.lead_in.size <= found.lead_in.size and result.threads.size <= found.threads.size
+  }
+
+  claim terminates
+
   colorway.swap_yarns(found, swaps)
 }
 
