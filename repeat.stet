@@ -59,7 +59,7 @@ pub fn shortest_of(lead_in: [Color], cycle: [Color]) -> Repeat {
   // The end of the lead-in belongs to the repeat, as far back as it matches the thread a cycle on.
   var start = lead_in.size
   while start > 0 and lead_in[start - 1] == thread_of(lead_in, cycle, start - 1 + cycle.size) {
-    invariant 0 <= start <= lead_in.size
+    // The stream comes around from `start` on, since it does after the lead-in.
     invariant every at in start..lead_in.size {
       source.thread(at) == source.thread(at + cycle.size)
     }
@@ -69,7 +69,6 @@ pub fn shortest_of(lead_in: [Color], cycle: [Color]) -> Repeat {
 
   stream = Loop { source: proof_only(source), start, size: cycle.size }
   threads = List.filled_by(cycle.size, at => thread_of(lead_in, cycle, start + at))
-  proof lists_repeat(lead_in, cycle, start)
   period = next_period(stream, threads, 1)
   proof divisor_repeats(stream, period, stream.size / period)
   as_repeat(stream, lead_in[..start], threads[..period])

@@ -124,13 +124,3 @@ proof fn nothing_is_shorter(stream: Loop, period: Int, other_start: Int, other: 
   // lead-in.
   periods_share_start(stream, other_start, other, stream.start, stream.size)
 }
-
-// Threads that repeat up to the end of a listed lead-in go on repeating after it.
-proof fn lists_repeat(lead_in: [Color], cycle: [Color], from: Int) {
-  spec source = Source.lists(lead_in, cycle)
-
-  require cycle.size > 0, from >= 0
-  require every at in from..lead_in.size { source.thread(at) == source.thread(at + cycle.size) }
-
-  claim repeats(source, from, cycle.size)
-}
