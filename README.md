@@ -1,5 +1,5 @@
 # stripes
-Endless streams of colored threads that stretch, interleave, mirror and count one another, and a machine that finds where a stripe sequence truly begins to repeat. It also lays that repeat into a warp. It's a Stet package. Add it to a program with `stet add DIR loom/stripes`, where DIR is this folder.
+Endless streams of colored threads that stretch, interleave, mirror and count one another, and a machine that finds where a stripe sequence truly begins to repeat. It also makes colorways of that repeat, and lays it into a warp. It's a Stet package. Add it to a program with `stet add DIR loom/stripes`, where DIR is this folder.
 
 ```stet
 import loom/stripes { colors, compile, counts, find_repeat }
@@ -55,6 +55,21 @@ The budget has to follow the *state*, which has a lead-in and a loop of its own.
 
 In bench/main.stet, a step takes about 3 ns, and a repeat of 34 million threads is found and counted in about 1 s.
 
+## Making a colorway
+`swap_yarns(repeat, swaps)` changes a found repeat's colors, with no machine and no budget. Every thread of a swap's `from` color becomes its `to` color, in the lead-in too. With the repeat from above:
+
+```stet
+swaps = [stripes.Swap { from: gold, to: green }, stripes.Swap { from: green, to: gold }]
+colorway = stripes.swap_yarns(repeat, swaps)
+Console.print("{colorway.lead_in} then {colorway.threads}")  // [0] then [2, 2, 2, 1, 1, 2]
+```
+
+The swaps happen all at once, so two colors can trade places. A swap of a color for itself, or of one that the design doesn't use, changes nothing. A list that names an old color twice fails with `SwappedTwice`, whose `color` is the first to be named a second time. Nothing else is refused.
+
+The original is unchanged, and the colorway is a repeat like any other, so it's as short as it can be. If two yarns become one, its repeat or its lead-in may be shorter than the original's: `abac` with c to b gives `ab`, and its counts are for those two threads. Compare the two by `thread_at`, and not by an index into `threads`.
+
+A repeat of ten million threads takes about 0.1 s with 5,000 swaps, and 1 s with five million.
+
 ## Laying a warp
 `lay_warp(repeat, ends, fit, edge)` fits a found repeat to a loom. The warp is the edge, a body, and the edge reversed, so the body's room is the ends less both edges. The edge is a list of stripes, outermost first, and can be left out. With the repeat from above:
 
@@ -105,6 +120,13 @@ Time and memory follow the lead-in, the repeat and the number of edge stripes, a
 
 Those budgets are measured by the machine's own state and instructions. Nothing is proved about how large they are for a given design.
 
+**The colorway.** If `swap_yarns` gives one:
+- At every position, forever, it has the new color that was given for the original's thread, or that same thread if none was given.
+- Its stream has no shorter repeat after any lead-in, and no repeat at all after a shorter lead-in. Neither its repeat nor its lead-in is longer than the original's.
+- `thread_counts` has exactly its repeat's colors, each with its number of threads.
+
+A list is refused just if it names an old color twice, and the failure gives the first to be named a second time. `swap_yarns` always ends. It only borrows the original to read it, so the compiler rules out any change to that.
+
 **The warp.** If `lay_warp` gives one:
 - It's the edge, a body and the edge reversed, and `color_at` gives each of its ends. It never has more ends than were given.
 - An exact or whole body is the one in the table. A balanced body is at least a repeat wide, and is the widest run that fits around some turning point. Which turning point is only tested.
@@ -131,10 +153,12 @@ The proofs go from the calls to a plan (plan.stet), to the instructions that it'
 - The exact step at which `:unknown` turns into an answer, for a few small designs, and that a larger budget never loses an answer.
 - Readers and searches that share a machine on several cores at once.
 - The order of `thread_counts`, and which failure each refusal of a stream gives.
+- The order of a colorway's counts. Every way to swap three yarns in a repeat of up to six threads, and random swaps in random designs, are compared with a plain model.
+- That making a colorway doesn't panic. That's tried up to a repeat of 14 million threads, a lead-in of nine million, and a million swaps.
 - Which turning point a warp is centered on, that its block is wound the most times and begins earliest, the order of `end_counts`, the number in a refusal, and whether a balanced fit is given when the room is exactly one repeat. Small warps for every two-color repeat of up to six threads, and random larger ones, are compared with a plain model that tries every choice.
 - That laying a warp ends, doesn't panic, and takes no memory for its ends. That's tried up to the most ends, a repeat of ten million threads, and a million edge stripes.
 
-Speed is only measured, by the benchmark, and by hand for warps.
+Speed is only measured, by the benchmark, and by hand for colorways and warps.
 
 ## What's checked at run time
 - That `max_steps` and positions aren't negative, and that an end given to `color_at` is one that the warp uses.
