@@ -49,7 +49,7 @@ An empty list fails with `BadStream`, and so does a number outside 1 to 2^32 - 1
 - `find_repeat(machine, max_steps)` returns `:found(repeat)` or `:unknown`. A repeat has `lead_in`, `threads`, `thread_counts` for one repeat, and `thread_at(position)`. A color that's only in the lead-in isn't in `thread_counts`, so look it up with `get`. The answer takes four bytes for each thread, and only `max_steps` limits its size.
 - `stripes_of(threads)` gathers threads into stripes, each with a color and a width.
 
-The search uses Brent's method to find a state that comes around, and keeps only two states while it does. The threads between the two visits are then reduced to the shortest repeat that can be seen. It keeps just the lead-in and at most two repeats in memory, however many threads there were. A step is one instruction, and a thread usually takes one or two for each call that it passes through.
+The search uses Brent's method to find a state that comes around, and compares only two states while it does. With the machine and a passing copy, that can take four times `max_bytes`. The threads between the two visits are then reduced to the shortest repeat that can be seen. It keeps just the lead-in and at most two repeats in memory, however many threads there were. A step is one instruction, and a thread usually takes one or two for each call that it passes through.
 
 The budget has to follow the *state*, which has a lead-in and a loop of its own. If those are L and P threads long, allow the steps that the stream's first 2L + 3P threads take. Both can be far longer than what's visible: a border of 1,000 threads is in the state's lead-in even if it looks just like the repeat.
 
@@ -102,9 +102,11 @@ It fails with a `BadWarp`, the first of these that applies:
 Time and memory follow the lead-in, the repeat and the number of edge stripes, and not the ends. A repeat of ten million threads is laid into four billion ends in under half a second, or in 1.5 s if it has five million colors.
 
 ## What's proved
+Only a reader's `next` is proved never to panic. For every other call, these rules cover the times that it returns or fails. They all assume that memory doesn't run out, and none says how long a call takes.
+
 **The calls.** For any design, at every position:
-- Each call in the table gives the stream that's described there. Its claim in stripes.stet says just how.
-- A compiled machine has that same stream. A reader starts at its first thread, and `next` and `read` give the threads in order. `next` never panics, so a reversed piece always has room. It always returns, but no limit on its time is proved.
+- Each call in the table gives the stream that's described there. The exact wording is its claim in stripes.stet.
+- A compiled machine has that same stream. A reader starts at its first thread, and `next` and `read` give the threads in order. `next` always returns, and a reversed piece always has room.
 - Readers don't disturb each other. What one gives depends only on how many threads it has pulled, and a copy goes on from the same place.
 - A reader's state never grows.
 
@@ -114,34 +116,37 @@ Time and memory follow the lead-in, the repeat and the number of edge stripes, a
 - `thread_counts` has exactly the repeat's colors, each with its number of threads.
 
 **The budget.**
-- With the budget that's advised above, or any larger one, the answer isn't `:unknown`.
-- If the budget runs out before the state has come around once, the answer is `:unknown`. Between those two budgets, the proofs allow either answer.
+- A budget that covers 2L + 3P threads, as advised above, always finds the repeat.
+- One that doesn't cover L + P threads always gives `:unknown`. In between, you may get either answer.
 - `find_repeat` and `compile` always end.
 
-Those budgets are measured by the machine's own state and instructions. Nothing is proved about how large they are for a given design.
+L and P are the lead-in and loop of the machine's state, and not of the colors. Nothing is proved about how many steps they come to for a given design, so even a solid color can be `:unknown`.
 
 **The colorway.** If `swap_yarns` gives one:
-- At every position, forever, it has the new color that was given for the original's thread, or that same thread if none was given.
+- At every position, forever, it has the original's thread, with its yarn swapped as you asked.
 - Its stream has no shorter repeat after any lead-in, and no repeat at all after a shorter lead-in. Neither its repeat nor its lead-in is longer than the original's.
 - `thread_counts` has exactly its repeat's colors, each with its number of threads.
 
-A list is refused just if it names an old color twice, and the failure gives the first to be named a second time. `swap_yarns` always ends. It only borrows the original to read it, so the compiler rules out any change to that.
+A list of swaps is refused if it names an old color twice, and never otherwise. The failure gives the first color to be named a second time. `swap_yarns` always ends, and the compiler ensures that it can't change the original.
 
 **The warp.** If `lay_warp` gives one:
 - It's the edge, a body and the edge reversed, and `color_at` gives each of its ends. It never has more ends than were given.
-- An exact or whole body is the one in the table. A balanced body is at least a repeat wide, and is the widest run that fits around some turning point. Which turning point is only tested.
+- An exact or whole body is the one in the table. A balanced body is at least a repeat wide, and is the widest run that fits around its turning point. That this is the turning point you asked for, or the wider of the two, is only tested.
 - A balanced warp reads the same from either side.
-- The winding order, written out, is the warp thread for thread, and never splits a stripe. A block is one repeat wide, and is wound in the body after any lead-in. That the best block is chosen, or any at all, is only tested.
+- The winding order, written out, is the warp thread for thread, and never splits a stripe. A block is one repeat wide, and is wound in the body after any lead-in. That a block is found when there is one, and is the best, is only tested.
 - `end_counts` has exactly the warp's colors, each with its number of ends.
 
-A request is refused for a bad number just if it has one. Otherwise it's refused for having no turning point just if it's balanced and the repeat has none. It's refused for too few ends only if there's no room for what the table asks, or for a balanced fit, for a repeat and one thread more.
+**A warp's refusals.**
+- A bad number is always refused. Failing that, so is a balanced fit of a repeat that has no turning point.
+- Any other request gets its warp if there's the room that the table asks for, and otherwise `:too_few_ends`. The one case that's only tested is a balanced fit whose room is exactly one repeat.
+- The number in a refusal, such as the ends that are needed, is only tested.
 
 **The rest.**
-- `colors`, `counts` and `interleave` fail just for an empty list or a count that's out of range.
-- `compile` fails just when the machine would be larger than `max_bytes`. That counts 24 bytes for an instruction, and 4 for a register or a value in a cycle. It leaves out the memory that compiling itself takes.
+- `colors`, `counts` and `interleave` fail for an empty list or a count that's out of range, and never otherwise.
+- `compile` fails if the machine would be larger than `max_bytes`, and never otherwise. That counts 24 bytes for an instruction, and 4 for a register or a value in a cycle. It's no limit on your program's memory: compiling, each reader and each search take more on top of it.
 - `stripes_of` keeps every thread in order, and makes each stripe as wide as it can be.
 
-That `next` never allocates is checked by the compiler in this package's own builds, and not in an importer's. Only `next` is proved never to panic. For the other calls, the proofs cover the times that they return or fail, and assume that memory doesn't run out.
+That `next` never allocates is checked by the compiler in this package's own builds, and not in an importer's.
 
 The proofs go from the calls to a plan (plan.stet), to the instructions that it's compiled to (layout.stet), to what those do (run.stet), and then to the reader and the search. Their lemmas are in proofs/, and proved.stet has the rules that take several calls.
 
