@@ -8,6 +8,9 @@ All of it but the demo ran from a separate program that adds the package as a us
 - 12,000 random designs, using every call, against a new model in Python. That compared 11,535
   repeats, 57,375 warps, 26,464 colorways and 54,581 refusals, and none differed. It had colorways
   of colorways, warps of those, edges in the body's colors, and numbers at and past each limit.
+- Every three-color cycle of up to five threads, after a border of 0 to 2 threads, and its colorway
+  with two yarns made one. Each was laid in every fit, in 1 to 19 ends, with three choices of edge.
+  All 408,165 warps and 212,565 refusals matched a second model, which tries every center and block.
 - Large designs: calls nested 2 million deep, a million streams interleaved, 4 million colors, a
   Fibonacci repeat of 9 million threads, and a repeat and a lead-in of 100 million each. Each repeat
   was swapped, and tried in every fit at 4,294,967,295 ends. No such call panicked or took 2 s.
