@@ -38,3 +38,41 @@ These are already rules in NOTES.md, and are here for what they cost:
    sizes are the primes from 5 to 29, are still unknown after two billion steps.
 6. **A mirror is charged for pieces that never occur.** One by the `stripe_widths` of `aab`, with a
    `widest` of 17,000,000, is refused by default.
+
+## 2027-01-07, at 65e3743
+**No bug was found.** This second review looked where the first didn't.
+
+### What was tried
+All of it but the release and the package's own tests ran from a program that adds the package.
+- 6,000 designs built from a known answer, with repeats of up to 560 threads. They were ones that
+  nearly repeat sooner or nearly turn in many places: Sturmian and Thue-Morse words, nested
+  palindromes, and many copies with one odd thread. Each was hidden behind calls that undo each
+  other, such as a mirror and a select. Every repeat was the known one, and its colorway, 24,636
+  warps and 5,364 refusals matched a new model in Python.
+- The same designs built as JavaScript and as Wasm, with the same answers. The package's tests pass
+  as both too, apart from those that only run natively.
+- Calls nested 300,000 deep through each stream that a call takes, including its widths or lengths,
+  in main, in a task and on several cores. None panicked.
+- Ten kinds of cycle at 3.6 and 14.4 million threads, sizes with many divisors. The time to search,
+  swap and lay grew about in step with the size. Laying a repeat of 17 million one-thread stripes
+  raised the peak memory from 132 MiB to 710 MiB.
+- A million rounds of calls, with each type of failure, which leaked no memory. A search and a
+  reader stopped by a CPU limit, after which their machine still worked.
+- More ways to forge or edit a repeat, a warp or a stream, or to reach a private call. None
+  compiles. The smallest and largest Int as an edge's width, and the largest as a position.
+- `stet release`, and `stet prove deps` in the importing program. Both pass.
+
+### For the owner to decide
+None of these is a wrong answer. The numbers go on from the first review's.
+
+7. **A long chain of borders takes quadratic time.** Each thread pays a step for every
+   `switch_after` that it has passed. Bands of 100 threads, each put before the rest, took 6.6 s to
+   search with 4,000 bands and 104 s with 16,000. Both are `:unknown` on a billion steps. The same
+   streams, joined half to half, took 0.04 s and 0.2 s. This isn't counted as a bug, since the
+   README gives the cost for each call, and a design is unlikely to have thousands of borders.
+8. **`stripe_widths` can stall a reader too,** though the README warns only of `select`. With the
+   widths of a solid color, and a `widest` of 4,294,967,295 meant as "no limit", a stretch took 20 s
+   to give its first thread.
+9. **An importer can't pass three of the failures on to Python.** An `export fn` that fails with
+   `TooLarge`, `SwappedTwice` or `BadWarp` doesn't build, with `not-exportable`. One that fails with
+   `BadStream` does.
