@@ -1,5 +1,6 @@
 // Borders of several bands, which are made by one `switch_after` inside another.
-import stripes { Color, Stream, compile, find_repeat }
+import random
+import stripes { Color, Stream, compile, counts, find_repeat, interleave }
 import ./letters { cycle, first, repeat_of, spelled }
 
 const yarns = "abcdefg"
@@ -47,4 +48,66 @@ test "a border's bands may add up to more than a u32" {
   stream = cycle("x").switch_after(2, rest)
   expect first(5, stream) == "xxyyy"
   expect repeat_of(stream, 1_000_000) == "unknown"
+}
+
+// A stream, and the threads that it's meant to begin with.
+data Strip { stream: Stream<Color>, letters: Text }
+
+// Where each new piece of a border goes.
+type Order = before | after | either_side | any_split
+
+fn drawn_strip(edit rng: random.Rng, bands: Int, order: Order) -> Strip {
+  if bands == 1 {
+    letters = yarns[rng.below(5)..][..1 + rng.below(3)]
+    return Strip { stream: cycle(letters), letters: letters.repeat(9)[..rng.below(10)] }
+  }
+
+  few = 1 + rng.below(min(3, bands - 1))
+  split = match order {
+    :before => 1
+    :after => bands - 1
+    :either_side => if rng.below(2) == 0 { few } else { bands - few }
+    :any_split => 1 + rng.below(bands - 1)
+  }
+
+  left = drawn_strip(edit rng, split, order)
+  right = drawn_strip(edit rng, bands - split, order)
+
+  // Now and then, the join cuts off the last band or two of its left side.
+  cut = if rng.below(4) == 0 { rng.below(min(12, left.letters.size) + 1) } else { 0 }
+  kept = left.letters[..left.letters.size - cut]
+  Strip {
+    stream: left.stream.switch_after(u32(kept.size), right.stream),
+    letters: kept + right.letters,
+  }
+}
+
+// Where a border is in its design.
+type Role = outermost | mirrored | interleaved | as_widths
+
+fn design_with(bordered: Stream<Color>, role: Role) -> Stream<Color> {
+  match role {
+    :outermost => bordered
+    :mirrored => bordered.mirror(counts([3]))
+    :interleaved => interleave([bordered, cycle("z"), bordered])
+    :as_widths => cycle("pqr").stretch(bordered.stripe_widths(4))
+  }
+}
+
+test "a border costs about what its threads would as one band, however its bands are joined" {
+  order = each(Order.all)
+  role = each(Role.all)
+  for bands in [2, 3, 5, 10, 30, 100, 300, 1000] {
+    var rng = random.new(u64(10 * bands + Int(role)))
+    strip = drawn_strip(edit rng, bands, order)
+    width = u32(strip.letters.size)
+
+    one_band = design_with(cycle(strip.letters + "z").switch_after(width, cycle("xy")), role)
+    var enough = 1
+    while repeat_of(one_band, enough) == "unknown" { enough *= 2 }
+
+    // One more thread in the state's lead-in can double what Brent's method takes.
+    many_bands = design_with(strip.stream.switch_after(width, cycle("xy")), role)
+    expect repeat_of(many_bands, 2 * (enough + bands)) == repeat_of(one_band, enough)
+  }
 }
