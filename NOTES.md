@@ -27,6 +27,9 @@
 14. Making a colorway leaves the repeat that I started from unchanged.
 15. A list of swaps is refused just if it names an old color twice, and I'm told the first color to
     be named a second time.
+16. A border takes time and steps in step with its threads and bands, whether I build it a band at a
+    time, in either order, or join it half to half. Building it is quick too.
+17. However borders are nested, a `switch_after` adds at most 28 bytes to what its two streams take.
 
 ## Other rules
 - Streams "count one another" in two ways. A stream of counts sets the widths and piece lengths of
@@ -44,6 +47,7 @@
 - `thread_counts` lists colors in the order that they first appear in the repeat.
 - The budget covers only the search. Reading out a repeat that was found isn't charged to it.
 - A stream that's used twice in a design counts twice toward `max_bytes`.
+- A band counts toward `max_bytes` even if it has no threads, or is cut off and never reached.
 - A reverse or a mirror is charged for the largest count that its lengths were made from, even one
   that's dropped or never reached. For `stripe_widths`, that's `widest`.
 - Neighboring edge stripes may share a color, and are wound as one stripe.

@@ -2,6 +2,7 @@
 //
 // Each use of a stream gets its own code and registers. That's what keeps two uses in one design
 // from disturbing each other, and it lets each instruction know its successor in advance.
+import ./border { Border, border_of }
 import ./layout { Extent, Node }
 import ./machine { Address, Instruction, Program, Register }
 import ./plan { Plan }
@@ -118,9 +119,23 @@ fn Compiler.write(edit self, job: Job) {
       begin_piece = @add_stream(lengths, @add(:begin_turn(turn, 0, 2, left, entry)))
       @code[entry] = :count_down(left, pull, begin_piece)
     }
-    :switch(first, count, rest) => {
-      left = @add_register(count)
-      @code[entry] = :count_down(left, @add_stream(first, next), @add_stream(rest, next))
+    :switch(_, _, _) => {
+      max_bands = @max_bytes / instruction_bytes
+      Border { bands, ground } = border_of(plan, max_bands)
+        else fail TooLarge { max_bytes: @max_bytes }
+      lefts = u32(@words.size)
+      start = u32(@code.size)
+      for band in bands {
+        _ = @add_register(band.width)
+        _ = @add_stream(band.plan, next)
+      }
+
+      end = @add_stream(ground, next)
+      @code[entry] = if bands.size == 1 {
+        :count_down(lefts, start, end)
+      } else {
+        :follow_bands(@add_register(start), start, end, lefts, entry)
+      }
     }
     // The whole piece is pushed before any of it is given out.
     :reverse(source, lengths, longest) => {

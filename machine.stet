@@ -25,6 +25,9 @@ pub type Instruction =
   | replay(left: Register, held: Register, next: Address, at_zero: Address)
   // Counts down, unless the count is already zero.
   | count_down(left: Register, next: Address, at_zero: Address)
+  // Goes to the address that's in `turn`. Those in `start..end` are bands, which each count down a
+  // register from `lefts` on, and `end` is the ground. If the band is used up, `turn` moves on.
+  | follow_bands(turn: Register, start: Address, end: Address, lefts: Register, again: Address)
   // Goes to the next of the addresses in `start..end`, going around.
   | take_turn(turn: Register, start: Address, end: Address)
   // Moves `turn` on in the same way, and stores the thread as the length of that turn.
@@ -178,6 +181,18 @@ inline fn State.execute(edit self, program: Program, at: Address, edit thread: u
       if @words[left] == 0 { return at_zero }
       @write(left, @words[left] - 1)
       next
+    }
+    :follow_bands(turn, start, end, lefts, again) => {
+      band = @words[turn]
+      if band == end { return end }
+      left = lefts + (band - start)
+      if @words[left] == 0 {
+        @write(turn, band + 1)
+        return again
+      }
+
+      @write(left, @words[left] - 1)
+      band
     }
     :take_turn(turn, start, end) => @rotate(turn, start, end)
     :begin_turn(turn, start, end, left, next) => {

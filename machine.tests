@@ -87,3 +87,10 @@ test "a step is charged for each instruction, and not for each thread" {
   expect find_repeat(machine, 13) is :found(_)
   expect find_repeat(machine, 12) is :unknown
 }
+
+test "a border takes a step for each thread, and with several bands, one more to leave each" {
+  one = colors([1]).switch_after(3, colors([0]))
+  expect steps_for(compile(one), 20) == 2 * 20
+  three = colors([2]).switch_after(4, one).switch_after(9, colors([3]))
+  expect steps_for(compile(three), 20) == 2 * 20 + 3
+}

@@ -46,6 +46,14 @@ pub spec fn Snapshot.step(self, program: Program) -> Snapshot? {
       count = try @words.get(left)
       if count == 0 { @go(at_zero) } else { @set(left, count - 1)?.go(next) }
     }
+    :follow_bands(turn, start, end, lefts, again) => {
+      band = try @words.get(turn)
+      if band == end { return @go(end) }
+      if band < start { return none }
+      left = lefts + band - start
+      count = try @words.get(left)
+      if count == 0 { @set(turn, band + 1)?.go(again) } else { @set(left, count - 1)?.go(band) }
+    }
     :take_turn(turn, start, end) => {
       moved = try @rotate(turn, start, end)
       moved.go(moved.words[turn])

@@ -27,7 +27,26 @@ fn largest_state() {
   check(repeat.lead_in.is_empty() and repeat.threads.size == 2 * 16_777_000, "one mirrored piece")
 }
 
+// These bands nearly fill the default limit. Visiting them all for each new band, or for each
+// thread, would take hours.
+fn longest_borders() {
+  bands = 1_800_000
+  var each_before = colors([99]), each_after = colors([0])
+  for band in 1..=bands {
+    each_before = colors([u32((bands - band) % 7)]).switch_after(5, each_before)
+    following = if band < bands { band % 7 } else { 99 }
+    each_after = each_after.switch_after(u32(5 * band), colors([u32(following)]))
+  }
+
+  expected = List.filled_by(5 * bands, at => u32(at / 5 % 7))
+  for stream in [each_before, each_after] {
+    :found(repeat) = find_repeat(compile(stream), 40_000_000) else panic("expected a repeat")
+    check(repeat.lead_in == expected and repeat.threads == [99], "each band, and then the ground")
+  }
+}
+
 fn main() {
   long_repeat()
   largest_state()
+  longest_borders()
 }

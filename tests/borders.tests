@@ -1,6 +1,6 @@
 // Borders of several bands, which are made by one `switch_after` inside another.
 import random
-import stripes { Color, Stream, compile, counts, find_repeat, interleave }
+import stripes { Color, Stream, TooLarge, compile, counts, find_repeat, interleave }
 import ./letters { cycle, first, repeat_of, spelled }
 
 const yarns = "abcdefg"
@@ -50,8 +50,8 @@ test "a border's bands may add up to more than a u32" {
   expect repeat_of(stream, 1_000_000) == "unknown"
 }
 
-// A stream, and the threads that it's meant to begin with.
-data Strip { stream: Stream<Color>, letters: Text }
+// A stream, the threads that it's meant to begin with, and the words and values of its cycles.
+data Strip { stream: Stream<Color>, letters: Text, cycle_bytes: Int }
 
 // Where each new piece of a border goes.
 type Order = before | after | either_side | any_split
@@ -59,7 +59,11 @@ type Order = before | after | either_side | any_split
 fn drawn_strip(edit rng: random.Rng, bands: Int, order: Order) -> Strip {
   if bands == 1 {
     letters = yarns[rng.below(5)..][..1 + rng.below(3)]
-    return Strip { stream: cycle(letters), letters: letters.repeat(9)[..rng.below(10)] }
+    return Strip {
+      stream: cycle(letters),
+      letters: letters.repeat(9)[..rng.below(10)],
+      cycle_bytes: 4 + 4 * letters.size,
+    }
   }
 
   few = 1 + rng.below(min(3, bands - 1))
@@ -79,6 +83,7 @@ fn drawn_strip(edit rng: random.Rng, bands: Int, order: Order) -> Strip {
   Strip {
     stream: left.stream.switch_after(u32(kept.size), right.stream),
     letters: kept + right.letters,
+    cycle_bytes: left.cycle_bytes + right.cycle_bytes,
   }
 }
 
@@ -110,4 +115,26 @@ test "a border costs about what its threads would as one band, however its bands
     many_bands = design_with(strip.stream.switch_after(width, cycle("xy")), role)
     expect repeat_of(many_bands, 2 * (enough + bands)) == repeat_of(one_band, enough)
   }
+}
+
+test "a switch adds at most 52 bytes to its two streams' cycles, however they're joined" {
+  order = each(Order.all)
+  for bands in 1..=40 {
+    var rng = random.new(u64(bands))
+    strip = drawn_strip(edit rng, bands, order)
+    expect compile(strip.stream, u32(24 + strip.cycle_bytes + 52 * (bands - 1))) succeeds
+  }
+}
+
+test "a band that's never reached still counts toward the size" {
+  huge = cycle("ab").mirror(counts([0xffff_ffff]))
+  stream = cycle("x").switch_after(5, huge).switch_after(3, cycle("z"))
+  expect compile(stream) fails TooLarge { .. }
+}
+
+test "a border that doubles 60 times is refused before it fills the memory" {
+  width: u32 = each(0, 1, 0xffff_ffff)
+  var stream = cycle("a")
+  for _ in 0..60 { stream = stream.switch_after(width, stream) }
+  expect compile(stream, 10_000) fails TooLarge { max_bytes: 10_000 }
 }
