@@ -77,6 +77,19 @@ pub spec fn ground_of(plan: Plan) -> Frozen<Plan> {
   if plan is :switch(_, _, rest) { ground_of(rest) } else { Frozen.of(plan) }
 }
 
+// Each band's plan, and then the ground.
+pub spec fn streams_of(plan: Plan) -> List<Frozen<Plan>> {
+  opaque
+
+  spec bands = bands_of(plan)
+  claim result.size == bands.size + 1
+  claim every i, stream in result {
+    stream == if i < bands.size { bands[i].plan } else { ground_of(plan) }
+  }
+
+  bands_of(plan).map(band => band.plan) + [ground_of(plan)]
+}
+
 // The bands that a plan's first `width` threads are made of.
 spec fn bands_in(plan: Frozen<Plan>, width: u32) -> List<Band> {
   claim result.size > 0

@@ -2,7 +2,7 @@
 //
 // Each use of a stream gets its own code and registers. That's what keeps two uses in one design
 // from disturbing each other, and it lets each instruction know its successor in advance.
-import ./border { Border, border_of }
+import ./border { Band, Border, border_of }
 import ./layout { Extent, Node }
 import ./machine { Address, Instruction, Program, Register }
 import ./plan { Plan }
@@ -125,7 +125,10 @@ fn Compiler.write(edit self, job: Job) {
         else fail TooLarge { max_bytes: @max_bytes }
       lefts = u32(@words.size)
       start = u32(@code.size)
-      for band in bands {
+      for count, band in bands {
+        invariant @has_added_sources(old self, border.streams_of(plan)[..count], next)
+        invariant @has_added_widths(old self, bands[..count])
+
         _ = @add_register(band.width)
         _ = @add_stream(band.plan, next)
       }

@@ -1,5 +1,6 @@
 // Says where a compiled plan's instructions, registers and values are. It's only for claims: the
 // compiler is proved to write this layout, and the machine to give the plan's threads from it.
+import ./border { bands_of }
 import ./machine { Program }
 import ./plan { Plan }
 
@@ -23,7 +24,10 @@ pub spec fn own_extent(plan: Plan) -> Extent {
     :stretch(_, _) | :select(_, _) => Extent { code: 4, words: 2 }
     :interleave(sources, none) => Extent { code: sources.size, words: 1 }
     :interleave(sources, some(_)) => Extent { code: sources.size + 3, words: 2 }
-    :switch(_, _, _) => Extent { code: 2, words: 1 }
+    :switch(_, _, _) => {
+      bands = bands_of(plan).size
+      Extent { code: bands + 1, words: if bands == 1 { 1 } else { bands + 1 } }
+    }
     :reverse(_, _, longest) | :mirror(_, _, longest) => Extent { code: 5, words: 2 + Int(longest) }
     :stripe_widths(_, _) => Extent { code: 1, words: 2 }
   }
@@ -37,10 +41,8 @@ pub spec fn parts(plan: Plan) -> List<Frozen<Plan>> {
     :cycle(_) => []
     :interleave(sources, none) => sources
     :interleave(sources, some(lengths)) => sources + [lengths]
-    :stretch(a, b) | :select(a, b) | :switch(a, _, b) | :reverse(a, b, _) | :mirror(a, b, _) => [
-      a,
-      b,
-    ]
+    :switch(_, _, _) => border.streams_of(plan)
+    :stretch(a, b) | :select(a, b) | :reverse(a, b, _) | :mirror(a, b, _) => [a, b]
     :stripe_widths(source, _) => [source]
   }
 }
@@ -157,7 +159,18 @@ pub spec fn is_written(program: Program, node: Node) -> Bool {
       and own[2] == :begin_turn(word + 1, 0, 2, word, entry)
       and first[0] == 0
       and first[1] == 1
-    :switch(_, count, _) => at_entry == :count_down(word, code, code + 1) and first[0] == count
+    :switch(_, _, _) => {
+      bands = bands_of(node.plan)
+      end = u32(node.start.code + bands.size)
+      turn = u32(node.start.words + bands.size)
+      (every i, band in bands { program.first_words[word + i] == band.width })
+        and if bands.size == 1 {
+          at_entry == :count_down(word, code, end)
+        } else {
+          at_entry == :follow_bands(turn, code, end, word, entry)
+            and program.first_words[turn] == code
+        }
+    }
     :reverse(_, _, _) => at_entry == :pop(word + 1, next, code + 4)
       and own[0] == :count_down(word, code + 2, entry)
       and own[1] == :push(word + 1, code)

@@ -68,6 +68,12 @@ spec fn Compiler.has_added_sources(
     }
 }
 
+spec fn Compiler.has_added_widths(self, before: Compiler, bands: [Band]) -> Bool {
+  @words.size == before.words.size + bands.size
+    and before.words.is_prefix_of(@words)
+    and every i, band in bands { @words[before.words.size + i] == band.width }
+}
+
 // Each job has a node in `waiting`, and a free address of its own. Written from the last to the
 // first, those nodes take up just what's left of the root.
 spec fn Compiler.is_waiting_for(self, waiting: List<Node>, root: Node) -> Bool {

@@ -68,7 +68,7 @@ pub spec fn pull(run: Run, node: Node, time: Int, count: Int) -> Int {
   finished = match node.plan {
     :cycle(values) => visit.cycle(values, count)
     :stretch(_, widths) => visit.stretch(widths, count)
-    :switch(_, border, _) => visit.switch(border, count)
+    :switch(_, _, _) => visit.switch(bands_of(node.plan), count)
     :interleave(sources, lengths) => visit.interleave(sources.size, or_ones(lengths), count)
     :select(_, lengths) => visit.select(lengths, lengths.kept(count - 1) + 1, count)
     :reverse(source, lengths, _) => visit.reverse(source, lengths, count)
@@ -139,15 +139,30 @@ spec fn Visit.cycle(self, values: [u32], count: Int) -> Visit {
   @step()
 }
 
-spec fn Visit.switch(self, border: Int, count: Int) -> Visit {
+spec fn Visit.switch(self, bands: List<Band>, count: Int) -> Visit {
   opaque
 
-  require @begins(count), @node.plan is :switch(_, own, _) and own == border
+  require @begins(count), @node.plan is :switch(_, _, _), identical(bands, bands_of(@node.plan))
   claim result.follows(self) and result.gives(count)
-  decreases (@node.plan.call_count(), 3, 0)
+  decreases (@node.plan.call_count(), 3, bands.size - current_band(@node, @now().words, bands))
 
   unfold layout.is_written(@run.program, @node)
-  if count < border { @step().pull(0) } else { @step().pull(1) }
+  current = current_band(@node, @now().words, bands)
+  is_used_up = current < bands.size and @word(current) == 0
+  if is_used_up and bands.size > 1 { return @step().switch(bands, count) }
+
+  // Just this band gives a thread, since the earlier ones have ended and the later haven't begun.
+  band = if is_used_up { 1 } else { current }
+  prove every i in 0..band { start_of(bands, i) + bands[i].width <= count } by {
+    border.starts_grow(bands, i + 1, band)
+  }
+
+  prove every i in band + 1..=bands.size { start_of(bands, i) > count } by {
+    border.starts_grow(bands, band + 1, i)
+  }
+
+  border.border_at(@node.plan, band, count - start_of(bands, band))
+  @step().pull(band)
 }
 
 spec fn Visit.stretch(self, widths: Plan, count: Int) -> Visit {

@@ -30,10 +30,13 @@ spec fn taken(plan: Plan, part: Int, count: Int) -> Int {
       seen = lengths.kept(count - 1) + 1
       if part == 0 { seen } else { begun(lengths, seen) }
     }
-    :switch(_, border, _) => if part == 0 {
-      min(count, Int(border))
-    } else {
-      max(count - border, 0)
+    :switch(_, _, _) => {
+      since_start = max(count - start_of(bands_of(plan), part), 0)
+      if bands_of(plan).get(part) is some(band) {
+        min(since_start, Int(band.width))
+      } else {
+        since_start
+      }
     }
     :reverse(_, lengths, _) => if part == 0 {
       lengths.total(begun(lengths, count))
@@ -68,7 +71,7 @@ spec fn own_words_are_at(node: Node, words: [u32], count: Int) -> Bool {
       and first == node.start.code + or_ones(lengths).turn(sources.size, count - 1)
       and (lengths is none or second == left_in_piece(or_ones(lengths), count))
     :select(_, lengths) => has_sifted(node, words, lengths, lengths.kept(count - 1) + 1)
-    :switch(_, border, _) => first == max(border - count, 0)
+    :switch(_, _, _) => has_followed(node, words, bands_of(node.plan), count)
     :reverse(source, lengths, _) => first == 0
       and second == left_in_piece(lengths, count)
       and has_stacked(node, words, source, lengths.total(lengths.piece(count - 1)))
@@ -98,6 +101,18 @@ spec fn left_in_piece(lengths: Plan, count: Int) -> Int {
 spec fn has_sifted(node: Node, words: [u32], lengths: Plan, seen: Int) -> Bool {
   word(words, node.start.words) == left_in_piece(lengths, seen)
     and word(words, node.start.words + 1) == (begun(lengths, seen) + 1) % 2
+}
+
+// A border's registers after `count` threads. It has only moved on from bands that are used up.
+spec fn has_followed(node: Node, words: [u32], bands: [Band], count: Int) -> Bool {
+  current = current_band(node, words, bands)
+  0 <= current <= bands.size and start_of(bands, current) <= count and every i, band in bands {
+    word(words, node.start.words + i) == max(band.width - max(count - start_of(bands, i), 0), 0)
+  }
+}
+
+spec fn current_band(node: Node, words: [u32], bands: [Band]) -> Int {
+  if bands.size == 1 { 0 } else { word(words, node.start.words + bands.size) - node.start.code }
 }
 
 // The stack is within its room, and has the source's threads from `start` on.
