@@ -91,7 +91,7 @@ pub spec fn streams_of(plan: Plan) -> List<Frozen<Plan>> {
 }
 
 // The bands that a plan's first `width` threads are made of.
-spec fn bands_in(plan: Frozen<Plan>, width: u32) -> List<Band> {
+pub spec fn bands_in(plan: Frozen<Plan>, width: u32) -> List<Band> {
   claim result.size > 0
   claim every band in result { band.plan.call_count() <= plan.call_count() }
   claim if plan.is_sound() {

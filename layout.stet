@@ -1,8 +1,10 @@
 // Says where a compiled plan's instructions, registers and values are. It's only for claims: the
 // compiler is proved to write this layout, and the machine to give the plan's threads from it.
-import ./border { bands_of }
+import ./border { Band, bands_of }
 import ./machine { Program }
 import ./plan { Plan }
+
+part proofs/layout
 
 // An amount of each thing that a program holds, or a position in each.
 pub spec data Extent { code: Int = 0, words: Int = 0, values: Int = 0 }

@@ -168,6 +168,11 @@ pub fn Stream.switch_after(self, count: u32, rest: Stream<T>) -> Stream<T> {
     if at.index >= 0 { result.at(count + at.index) == rest.at(at.index) }
   }
 
+  // Gathering nested switches into one border never makes a design too large.
+  claim result.bytes() <= @bytes() + rest.bytes() + 28 by {
+    layout.switch_is_small(result.plan, @plan, count, rest.plan)
+  }
+
   Stream {
     plan: Frozen.of(:switch(@plan, count, rest.plan)),
     largest: max(@largest, rest.largest),
