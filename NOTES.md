@@ -30,6 +30,10 @@
 16. A border takes time and steps in step with its threads and bands, whether I build it a band at a
     time, in either order, or join it half to half. Building it is quick too.
 17. However borders are nested, a `switch_after` adds at most 28 bytes to what its two streams take.
+18. My program can pass all four refusals on to Python as they are, and take or return a stripe, a
+    swap, a fit, a fit's center or a winding order there.
+19. My program can't forge or edit a stream, a machine, a reader, a repeat or a warp, or reach a
+    private call.
 
 ## Other rules
 - Streams "count one another" in two ways. A stream of counts sets the widths and piece lengths of

@@ -1,6 +1,6 @@
 // The part of a warp that's between its edges.
 import ./machine { Color }
-import ./repeat { Stripe, woven }
+import ./values { Stripe, woven }
 
 // The first `size` threads of `lead_in` and then `cycle` laid end to end.
 pub data Body { lead_in: List<Color>, cycle: List<Color>, size: Size }

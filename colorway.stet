@@ -2,16 +2,7 @@
 import ./machine { Color }
 import ./plan { Position }
 import ./repeat { Repeat, shortest_of }
-
-// Every thread of the color `from` becomes `to`.
-pub data Swap { from: Color, to: Color }
-
-// The first old color that a list of swaps names for a second time.
-pub data SwappedTwice { color: Color }
-
-SwappedTwice is Shown {
-  fn text(self) -> Text { "the swaps name {@color} as an old color more than once" }
-}
+import ./values { Swap, SwappedTwice }
 
 pub fn swap_yarns(found: Repeat, swaps: [Swap]) -> Repeat fails SwappedTwice {
   claim fails == names_a_color_twice(swaps)

@@ -6,17 +6,9 @@ import ./border { Band, Border, border_of }
 import ./layout { Extent, Node }
 import ./machine { Address, Instruction, Program, Register }
 import ./plan { Plan }
+import ./values { TooLarge }
 
 part proofs/compiler
-
-// The machine would take more memory than `compile` was allowed to use.
-pub data TooLarge { max_bytes: u32 }
-
-TooLarge is Shown {
-  fn text(self) -> Text {
-    "the machine needs more than max_bytes, which is {@max_bytes}"
-  }
-}
 
 const word_bytes = 4
 const instruction_bytes = 24

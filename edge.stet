@@ -1,6 +1,6 @@
 // A warp's edge. It's kept as stripes, since one of them can be billions of threads wide.
 import ./machine { Color }
-import ./repeat { Stripe, woven }
+import ./values { Stripe, woven }
 
 part proofs/edge
 

@@ -4,27 +4,7 @@ import ./machine { Color }
 import ./plan { Position }
 import ./repeat { Repeat }
 import ./turning { around, endless, first_turning_point, has_turning_point, is_turning_point }
-
-pub type Fit =
-  | exact             // The stream from its beginning, cut off where the room ends.
-  | whole             // The lead-in, and as many whole repeats as fit.
-  | balanced(Center)  // The widest run that's centered on a turning point, with no lead-in.
-
-// Which turning point to center on. `wider` is the one that gives more ends, or the first on a tie.
-pub type Center = first | second | wider
-
-pub type BadWarp = bad_number(Int) | no_turning_point | too_few_ends(needed: Int)
-
-BadWarp is Shown {
-  fn text(self) -> Text {
-    match self {
-      :bad_number(number) =>
-        "the ends and each edge width have to be from 1 to {u32.max_value()}, but one is {number}"
-      :no_turning_point => "the repeat has no turning point, so it can't be balanced"
-      :too_few_ends(needed) => "this warp needs at least {needed} ends"
-    }
-  }
-}
+import ./values { BadWarp, Center, Fit }
 
 // A loom's ends, and how many of them the two edges want, which may be more than there are.
 pub data Room { ends: u32, edges: Int } where edges >= 0

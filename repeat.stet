@@ -2,6 +2,7 @@
 // takes longer to come around than its colors do, as it does for the cycle `abab`.
 import ./machine { Color, Machine, Reader }
 import ./plan { Position }
+import ./values { Stripe, woven }
 
 part proofs/repeat
 
@@ -13,8 +14,6 @@ pub type Repeat {
   // How many of `threads` have each color, in the order that the colors first appear.
   pub readonly thread_counts: Map<Color, Int>,
 } where threads.size > 0
-
-pub data Stripe { color: Color, width: Int }
 
 // A stream that's known to come around every `size` threads from `start` on.
 pub data Loop { source: ProofOnly<Source>, start: Int, size: Int }
@@ -280,11 +279,6 @@ pub spec fn are_stripes_of(stripes: [Stripe], threads: [Color]) -> Bool {
   woven(stripes) == threads
     and (every stripe in stripes { stripe.width > 0 })
     and every i in 1..stripes.size { stripes[i - 1].color != stripes[i].color }
-}
-
-pub spec fn woven(stripes: [Stripe]) -> List<Color> {
-  last = stripes.last() else return []
-  woven(stripes[..stripes.size - 1]) + range_list(0, last.width).map(_ => last.color)
 }
 
 pub spec fn Loop.is_valid(self) -> Bool { @start >= 0 and @size > 0 and @repeats(@start, @size) }

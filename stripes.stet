@@ -15,10 +15,10 @@ import ./machine
 import ./plan { Plan, Position }
 import ./repeat
 import ./search
+import ./values
 import ./warp
-import ./winding
 
-pub type Center = fit.Center
+pub type Center = values.Center
 
 // A thread's color is any u32 that you choose, such as 0xRRGGBB or a yarn's number.
 pub type Color = machine.Color
@@ -26,14 +26,14 @@ pub type Machine = machine.Machine
 pub type Reader = machine.Reader
 pub type Outcome = search.Outcome
 pub type Repeat = repeat.Repeat
-pub type Stripe = repeat.Stripe
-pub type TooLarge = compiler.TooLarge
-pub type Fit = fit.Fit
+pub type Stripe = values.Stripe
+pub type TooLarge = values.TooLarge
+pub type Fit = values.Fit
 pub type Warp = warp.Warp
-pub type Winding = winding.Winding
-pub type BadWarp = fit.BadWarp
-pub type Swap = colorway.Swap
-pub type SwappedTwice = colorway.SwappedTwice
+pub type Winding = values.Winding
+pub type BadWarp = values.BadWarp
+pub type Swap = values.Swap
+pub type SwappedTwice = values.SwappedTwice
 
 // A width, or the length of a piece. It's never 0, so every stream always has a next thread.
 pub type Count = distinct u32 where it >= 1
@@ -295,7 +295,7 @@ pub fn swap_yarns(found: Repeat, swaps: [Swap]) -> Repeat fails SwappedTwice {
 // Lays a repeat into at most `ends` ends, with `edge` on both sides, outermost stripe first. Its
 // time and memory follow the lead-in, the repeat and the number of edge stripes, and not the ends.
 pub fn lay_warp(found: Repeat, ends: Int, fit: Fit, edge: [Stripe] = []) -> Warp fails BadWarp {
-  spec room = ends - 2 * repeat.woven(edge).size
+  spec room = ends - 2 * values.woven(edge).size
 
   claim if succeeds { result.threads() == body.framed(result.body_threads(), edge) }
   claim if succeeds { is_fitted(result.body_threads(), found, fit, room) }
@@ -307,7 +307,7 @@ pub fn lay_warp(found: Repeat, ends: Int, fit: Fit, edge: [Stripe] = []) -> Warp
   }
 
   claim if succeeds {
-    side = repeat.woven(edge).size
+    side = values.woven(edge).size
     lead_in = if fit is :balanced(_) { 0 } else { found.lead_in.size }
     result.winding.has_block_in(side + lead_in, result.ends - side, found.threads.size)
   }

@@ -1,10 +1,11 @@
 // Lays a repeat into a warp, which is an edge, a body, and the edge reversed.
 import ./body { Body, framed }
 import ./edge { Edge }
-import ./fit { BadWarp, Fit, Room, ample_room, fitted, is_fitted, lacks_turning_point }
+import ./fit { Room, ample_room, fitted, is_fitted, lacks_turning_point }
 import ./machine { Color }
-import ./repeat { Repeat, Stripe, are_counts_of, are_stripes_of, woven }
-import ./winding { Winding, count_ends, wind }
+import ./repeat { Repeat, are_counts_of, are_stripes_of }
+import ./values { BadWarp, Fit, Stripe, Winding, woven }
+import ./winding { count_ends, wind }
 
 pub type Warp {
   pub readonly ends: Int,  // How many are used, which may be fewer than were given.

@@ -1,13 +1,10 @@
 // Works out the order in which to wind a warp's stripes, without visiting each of its ends.
 import ./body { Body, framed }
 import ./machine { Color }
-import ./repeat { Stripe, are_counts_of, are_stripes_of, stripes_of, woven }
+import ./repeat { are_counts_of, are_stripes_of, stripes_of }
+import ./values { Stripe, Winding, wound, woven }
 
 part proofs/winding
-
-// Wind `opening`, then `block` that many `times`, and then `closing`. Each stripe is a whole stripe
-// of the warp. The block is one repeat wide, or else everything is in the opening.
-pub data Winding { opening: List<Stripe>, block: List<Stripe>, times: Int, closing: List<Stripe> }
 
 // Where in the body a block begins, and how many times it's wound.
 data Placement { start: Int, times: Int }
@@ -156,21 +153,6 @@ fn tally(edit counts: Map<Color, Int>, stripes: [Stripe], times: Int) {
 }
 
 // The claims above are written in terms of these definitions, which are never compiled.
-
-// Every stripe, in the order that it's wound.
-pub spec fn Winding.written(self) -> List<Stripe> { @opening + wound(@block, @times) + @closing }
-
-spec fn wound(block: [Stripe], times: Int) -> List<Stripe> {
-  if times <= 0 { [] } else { wound(block, times - 1) + block }
-}
-
-// The block has this width and is wound within the ends `from..to`, or else there's only an
-// opening.
-pub spec fn Winding.has_block_in(self, from: Int, to: Int, width: Int) -> Bool {
-  if @times == 0 { return @block.size == 0 and @closing.size == 0 }
-  start = woven(@opening).size
-  @times > 0 and woven(@block).size == width and from <= start and start + @times * width <= to
-}
 
 spec fn are_wide(stripes: [Stripe]) -> Bool {
   every stripe in stripes { stripe.width > 0 }

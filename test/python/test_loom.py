@@ -2,7 +2,7 @@
 import unittest
 
 import stet_loom as loom
-from stet_loom import BadStream, BadWarp, Center, Fit, Stripe, Swap, SwappedTwice, TooLarge, Winding
+from stet_loom import BadStream, BadWarp, Center, Fit, Stripe, Swap, SwappedTwice, Winding
 
 A, B, C, D, X = b"abcdx"
 
@@ -14,11 +14,13 @@ class Refusals(unittest.TestCase):
         return caught.exception
 
     def test_a_bad_stream(self):
-        self.refusal(BadStream.Empty, loom.mirrored, [], 2, 4)
+        self.refusal(BadStream.bad_count, loom.mirrored, [A, B], 0, 4)
 
     def test_a_machine_that_is_too_large(self):
         self.assertEqual(list(loom.mirrored([A, B], 2, 4)), [A, B, B, A])
-        refusal = self.refusal(TooLarge, loom.mirrored, [A, B], 4_294_967_295, 4)
+
+        # Every library that Stet builds for Python has a TooLarge of its own.
+        refusal = self.refusal(loom.TooLarge_, loom.mirrored, [A, B], 4_294_967_295, 4)
         self.assertEqual(refusal.max_bytes, 64 << 20)
 
     def test_a_color_swapped_twice(self):
@@ -26,7 +28,7 @@ class Refusals(unittest.TestCase):
         self.assertEqual(refusal.color, A)
 
     def test_a_bad_warp(self):
-        refusal = self.refusal(BadWarp.TooFewEnds, loom.whole_ends, [A, B], 1)
+        refusal = self.refusal(BadWarp.too_few_ends, loom.whole_ends, [A, B], 1)
         self.assertEqual(refusal.needed, 2)
         self.assertEqual(str(refusal), "this warp needs at least 2 ends")
 
@@ -34,12 +36,14 @@ class Refusals(unittest.TestCase):
 class Values(unittest.TestCase):
     def test_swaps_a_fit_and_an_edge_give_a_winding_order(self):
         edge = [Stripe(X, 1)]
-        winding = loom.winding_order([A, A, B], [Swap(B, C)], 9, Fit.Whole(), edge)
+        winding = loom.winding_order([A, A, B], [Swap(B, C)], 9, Fit.whole, edge)
         self.assertEqual(winding, Winding(edge, [Stripe(A, 2), Stripe(C, 1)], 2, edge))
 
     def test_a_fit_has_its_center(self):
-        winding = loom.winding_order([A, B], [], 3, Fit.Balanced(Center.SECOND), [])
-        self.assertEqual(winding, Winding([], [Stripe(B, 1), Stripe(A, 1)], 1, [Stripe(B, 1)]))
+        for center, side, middle in [(Center.first, B, A), (Center.second, A, B)]:
+            winding = loom.winding_order([A, B], [], 3, Fit.balanced(center), [])
+            block = [Stripe(side, 1), Stripe(middle, 1)]
+            self.assertEqual(winding, Winding([], block, 1, [Stripe(side, 1)]))
 
 
 unittest.main()
