@@ -41,7 +41,8 @@
 - A repeat's thread counts are for one repeat, without the lead-in.
 - A step is one instruction, and not one thread.
 - A width of 0 is refused. `select` is the way to leave threads out.
-- Only `find_repeat` has a step budget. A reader has none, however many threads it has to drop.
+- Only `find_repeat` has a step budget. A reader has none, however many threads it has to drop, or
+  to read before it knows a stripe's width.
 - The size of a found repeat has no limit but the budget.
 - A mirror gets room for the longest piece that could occur, and not only for those that do. So one
   by `stripe_widths` with a `widest` of 17 million is refused by default, even if no stripe is wide.

@@ -43,9 +43,11 @@ A stream holds either colors or counts, and each call below works on both, so wi
 
 An empty list fails with `BadStream`, and so does a number outside 1 to 2^32 - 1 in `counts`. `widest` is a `Count`, which has the same range, so check a number from outside with `Count.of`.
 
+Choose a `widest` that your loom could hold, and don't use 4,294,967,295 to mean "no limit". A width isn't known until its whole stripe has been read, up to `widest` threads. A solid color's stripe never ends, so with the largest `widest`, a reader stalls for 20 s or more on each width. `find_repeat` still stops at its budget.
+
 ## Running them
 - `compile(stream, max_bytes)` returns a Machine. It fails with `TooLarge` if the code and one reader's state would take more than `max_bytes`, which is 64 MiB by default. A reverse or a mirror needs four bytes for each thread of its longest possible piece.
-- `machine.reader()` starts at the first thread, and has `next()` and `read(count)`. A copy of a reader goes on by itself from the same place. A reader has no budget, so `next()` takes as long as it needs to pass every thread that a `select` drops.
+- `machine.reader()` starts at the first thread, and has `next()` and `read(count)`. A copy of a reader goes on by itself from the same place. A reader has no budget, so `next()` takes as long as it needs to pass every thread that a `select` drops, and to read each whole stripe that `stripe_widths` measures, up to its `widest`.
 - `find_repeat(machine, max_steps)` returns `:found(repeat)` or `:unknown`. A repeat has `lead_in`, `threads`, `thread_counts` for one repeat, and `thread_at(position)`. A color that's only in the lead-in isn't in `thread_counts`, so look it up with `get`. The answer takes four bytes for each thread, and only `max_steps` limits its size.
 - `stripes_of(threads)` gathers threads into stripes, each with a color and a width.
 

@@ -34,6 +34,14 @@ test "the budget stops the search in the middle of one slow thread" {
   expect repeat_of(cycle("ab").select(counts([1]), huge).select(counts([1]), huge)) == "unknown"
 }
 
+test "a stripe's width takes steps for its threads, up to the widest" {
+  expect repeat_of(cycle("xy").stretch(cycle("a").stripe_widths(3))) == "(xxxyyy)"
+  expect repeat_of(cycle("xy").stretch(cycle("a").stripe_widths(4_294_967_295))) == "unknown"
+
+  // A large `widest` costs nothing if the stripes are narrow.
+  expect repeat_of(cycle("xy").stretch(cycle("aab").stripe_widths(4_294_967_295)), 100) == "(xxy)"
+}
+
 test "the budget is exact" {
   // A plain cycle takes a step for each thread. The hare runs 1 and 2 threads, and then all 3.
   expect repeat_of(cycle("abc"), 6) == "(abc)"
