@@ -1,11 +1,7 @@
 # Notes
 
 ## Open questions
-- **What if two yarns become one, and the colorway then repeats sooner than its original?** The
-  ticket has no such case, but it calls a colorway "a found repeat like any other", so rule 2 holds
-  for it. `abac` with c to b gives the repeat `ab`, with counts 1 a and 1 b. Lead-in `x` and repeat
-  `aab`, with x to b, give no lead-in and the repeat `baa`. The thread at each position is the same
-  either way, but the counts, a whole or balanced warp, and a winding order follow the shorter form.
+None.
 
 ## Rules that must always hold
 1. The lead-in, and then the repeat laid end to end, is my stream, thread for thread, forever.
@@ -24,6 +20,8 @@
 12. At every position, a colorway has my original thread, with its yarn swapped as I asked. The
     swaps happen all at once, so no thread is swapped twice.
 13. A colorway is a found repeat like any other, so rules 1 to 3 hold for it and its swapped stream.
+    When two yarns become one, the colorway is shortened, and its counts and warps follow the
+    shorter form.
 14. Making a colorway leaves the repeat that I started from unchanged.
 15. A list of swaps is refused just if it names an old color twice, and I'm told the first color to
     be named a second time.
