@@ -31,11 +31,6 @@ proof fn bands_fill(plan: Frozen<Plan>, width: u32) {
     kept = min(count, width)
     bands_fill(first, kept)
     bands_fill(rest, u32(width - kept))
-    starts_when_joined(
-      bands_in(first, kept),
-      bands_in(rest, u32(width - kept)),
-      bands_in(plan, width).size,
-    )
   }
 }
 
