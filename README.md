@@ -45,13 +45,15 @@ An empty list fails with `BadStream`, and so does a number outside 1 to 2^32 - 1
 
 Choose a `widest` that your loom could hold, and don't use 4,294,967,295 to mean "no limit". A width isn't known until its whole stripe has been read, up to `widest` threads. A solid color's stripe never ends, so with the largest `widest`, a reader stalls for 20 s or more on each width. `find_repeat` still stops at its budget.
 
+For a border of several bands, put one `switch_after` inside another. Each band can go before the rest or after the others, or you can join them half to half. The same bands give the same machine either way, and its time and steps grow in step with their threads. A border of 16,000 bands of 100 threads is built and searched in about 0.04 s.
+
 ## Running them
 - `compile(stream, max_bytes)` returns a Machine. It fails with `TooLarge` if the code and one reader's state would take more than `max_bytes`, which is 64 MiB by default. A reverse or a mirror needs four bytes for each thread of its longest possible piece.
 - `machine.reader()` starts at the first thread, and has `next()` and `read(count)`. A copy of a reader goes on by itself from the same place. A reader has no budget, so `next()` takes as long as it needs to pass every thread that a `select` drops, and to read each whole stripe that `stripe_widths` measures, up to its `widest`.
 - `find_repeat(machine, max_steps)` returns `:found(repeat)` or `:unknown`. A repeat has `lead_in`, `threads`, `thread_counts` for one repeat, and `thread_at(position)`. A color that's only in the lead-in isn't in `thread_counts`, so look it up with `get`. The answer takes four bytes for each thread, and only `max_steps` limits its size.
 - `stripes_of(threads)` gathers threads into stripes, each with a color and a width.
 
-The search uses Brent's method to find a state that comes around, and compares only two states while it does. With the machine and a passing copy, that can take four times `max_bytes`. The threads between the two visits are then reduced to the shortest repeat that can be seen. It keeps just the lead-in and at most two repeats in memory, however many threads there were. A step is one instruction, and a thread usually takes one or two for each call that it passes through.
+The search uses Brent's method to find a state that comes around, and compares only two states while it does. With the machine and a passing copy, that can take four times `max_bytes`. The threads between the two visits are then reduced to the shortest repeat that can be seen. It keeps just the lead-in and at most two repeats in memory, however many threads there were. A step is one instruction, and a thread usually takes one or two for each call that it passes through. Switches that are directly inside one another count as one call, with one more step at the end of each band.
 
 The budget has to follow the *state*, which has a lead-in and a loop of its own. If those are L and P threads long, allow the steps that the stream's first 2L + 3P threads take. Both can be far longer than what's visible: a border of 1,000 threads is in the state's lead-in even if it looks just like the repeat.
 
@@ -103,6 +105,11 @@ It fails with a `BadWarp`, the first of these that applies:
 
 Time and memory follow the lead-in, the repeat and the number of edge stripes, and not the ends. A repeat of ten million threads is laid into four billion ends in under half a second, or in 1.5 s if it has five million colors.
 
+## Passing things on to Python
+Your program's own `export fn` can fail with `BadStream`, `TooLarge`, `SwappedTwice` or `BadWarp`, and can take or return a `Stripe`, a `Swap`, a `Fit`, a `Center` or a `Winding`. Streams, machines, readers, repeats and warps don't cross. test/python/ has such a program, and the Python that calls it.
+
+Two names gain an underscore there. `TooLarge` is `TooLarge_`, since Stet's binding has a `TooLarge` of its own, and a swap's `from` is `from_`.
+
 ## What's proved
 Only a reader's `next` is proved never to panic. For every other call, these rules cover the times that it returns or fails. They all assume that memory doesn't run out, and none says how long a call takes.
 
@@ -146,11 +153,12 @@ A list of swaps is refused if it names an old color twice, and never otherwise. 
 **The rest.**
 - `colors`, `counts` and `interleave` fail for an empty list or a count that's out of range, and never otherwise.
 - `compile` fails if the machine would be larger than `max_bytes`, and never otherwise. That counts 24 bytes for an instruction, and 4 for a register or a value in a cycle. It's no limit on your program's memory: compiling, each reader and each search take more on top of it.
+- However switches are nested, a `switch_after` makes a machine at most 28 bytes larger than its two streams' machines together.
 - `stripes_of` keeps every thread in order, and makes each stripe as wide as it can be.
 
 That `next` never allocates is checked by the compiler in this package's own builds, and not in an importer's.
 
-The proofs go from the calls to a plan (plan.stet), to the instructions that it's compiled to (layout.stet), to what those do (run.stet), and then to the reader and the search. Their lemmas are in proofs/, and proved.stet has the rules that take several calls.
+The proofs go from the calls to a plan (plan.stet) and its borders' bands (border.stet), to the instructions that it's compiled to (layout.stet), to what those do (run.stet), and then to the reader and the search. Their lemmas are in proofs/, and proved.stet has the rules that take several calls.
 
 ## What's only tested
 - That the calls' claims say what a designer would expect. A thousand random designs, with colors from all of a u32, are compared with a plain model that shares nothing with the claims.
@@ -158,6 +166,8 @@ The proofs go from the calls to a plan (plan.stet), to the instructions that it'
 - The memory that `find_repeat` takes. Random designs are given a long hidden lead-in or loop, and run under a limit that's set by the size of their answer.
 - How much room a reverse or a mirror is given. The proofs show that it's enough, but would allow too much. The default limit is only tested too.
 - The exact step at which `:unknown` turns into an answer, for a few small designs, and that a larger budget never loses an answer.
+- That a border's steps follow its threads and bands, however they're joined. Random borders of up to 1,000 bands are compared with the same threads as one band, and 1.8 million bands are tried in both orders.
+- What an importing program can pass on to Python, and that it can't forge or edit a stream, a machine, a reader, a repeat or a warp, or reach a private call.
 - Readers and searches that share a machine on several cores at once.
 - The order of `thread_counts`, and which failure each refusal of a stream gives.
 - The order of a colorway's counts. Every way to swap three yarns in a repeat of up to six threads, and random swaps in random designs, are compared with a plain model.
@@ -165,7 +175,7 @@ The proofs go from the calls to a plan (plan.stet), to the instructions that it'
 - Which turning point a warp is centered on, that its block is wound the most times and begins earliest, the order of `end_counts`, the number in a refusal, and whether a balanced fit is given when the room is exactly one repeat. Small warps for every two-color repeat of up to six threads, and random larger ones, are compared with a plain model that tries every choice.
 - That laying a warp ends, doesn't panic, and takes no memory for its ends. That's tried up to the most ends, a repeat of ten million threads, and a million edge stripes.
 
-Speed is only measured, by the benchmark, and by hand for colorways and warps.
+Speed is only measured, by the benchmark, and by hand for borders, colorways and warps.
 
 ## What's checked at run time
 - That `max_steps` and positions aren't negative, and that an end given to `color_at` is one that the warp uses.

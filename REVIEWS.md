@@ -76,3 +76,6 @@ None of these is a wrong answer. The numbers go on from the first review's.
 9. **An importer can't pass three of the failures on to Python.** An `export fn` that fails with
    `TooLarge`, `SwappedTwice` or `BadWarp` doesn't build, with `not-exportable`. One that fails with
    `BadStream` does.
+
+### What the owner decided
+Items 1 to 6 stay as the program behaves. Items 7 and 9 are mended, and README.md warns of item 8.

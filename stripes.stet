@@ -211,7 +211,8 @@ pub fn Stream.mirror(self, lengths: Stream<Count>) -> Stream<T> {
 }
 
 // Counts the threads in each stripe of one color, so `aabccc` gives 2 1 3. A stripe that's wider
-// than `widest` counts as several, since a solid stream would otherwise never give a count.
+// than `widest` counts as several, since a solid stream would otherwise never give a count. A count
+// isn't known until its stripe has been read, so choose a `widest` that your loom could hold.
 pub fn Stream.stripe_widths(self, widest: Count) -> Stream<Count> {
   claim every stripe: Position {
     if stripe.index >= 0 {
