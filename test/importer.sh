@@ -37,7 +37,8 @@ for place in 'Stream<u32>.largest' Machine.program Reader.state Repeat.threads W
   type=stripes.${place%.*}
   field=${place#*.}
   refused not-exportable "export fn pass_in(_value: $type) {}"
-  refused private-field "pub fn forge(a: $type, b: $type) -> $type { $type { ..a, $field: b.$field } }"
+  refused private-field \
+    "pub fn forge(a: $type, b: $type) -> $type { $type { ..a, $field: b.$field } }"
   refused private-field "pub fn change(edit a: $type, b: $type) { a.$field = b.$field }"
 done
 
