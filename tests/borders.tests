@@ -43,6 +43,27 @@ test "a border cuts short the bands that are inside it" {
   expect repeat_of(border.switch_after(4, cycle("ab"))) == "xxxz(ab)"
 }
 
+test "a border can be made of counts" {
+  widths = counts([3]).switch_after(1, counts([2]).switch_after(2, counts([1])))
+  expect repeat_of(cycle("ab").stretch(widths)) == "aaabba(ab)"
+}
+
+test "a reversed piece can span several bands" {
+  bordered = cycle("x").switch_after(2, cycle("y").switch_after(2, cycle("ab")))
+  expect repeat_of(bordered.reverse(counts([3]))) == "yxxbay(ab)"
+}
+
+test "two bands take the same budget and size, whichever way they're joined" {
+  stream = each(
+    cycle("x").switch_after(2, cycle("y").switch_after(3, cycle("ab"))),
+    cycle("x").switch_after(2, cycle("y")).switch_after(5, cycle("ab")),
+  )
+  expect repeat_of(stream, 19) == "unknown"
+  expect repeat_of(stream, 20) == "xxyyy(ab)"
+  expect compile(stream, 136) succeeds
+  expect compile(stream, 135) fails TooLarge { max_bytes: 135 }
+}
+
 test "a border's bands may add up to more than a u32" {
   rest = cycle("y").switch_after(4_294_967_295, cycle("z").switch_after(4_294_967_295, cycle("ab")))
   stream = cycle("x").switch_after(2, rest)

@@ -1,5 +1,5 @@
-import stripes { Repeat, Swap, SwappedTwice, lay_warp, swap_yarns }
-import ./letters { found, spelled, striped }
+import stripes { Repeat, Swap, SwappedTwice, compile, find_repeat, lay_warp, swap_yarns }
+import ./letters { cycle, found, letters_of, spelled, striped, totals, winding }
 
 // Reads swaps that are written like "a>b b>c".
 fn swaps(written: Str) -> List<Swap> { written.words().map(w => Swap { from: w[0], to: w[2] }) }
@@ -62,7 +62,30 @@ test "two yarns that become one can shorten the lead-in" {
 
 test "a shortened colorway is laid by its own repeat" {
   colorway = swap_yarns(found("abac", lead_in: "x"), swaps("c>b x>b"))
-  winding = lay_warp(colorway, 7, :whole).winding
-  expect winding.block == striped("1 b, 1 a") and winding.times == 3
+  warp = lay_warp(colorway, 7, :whole)
+  expect warp.winding.block == striped("1 b, 1 a") and warp.winding.times == 3
   expect lay_warp(colorway, 3, :balanced(:second)).end_counts.keys() == ['b', 'a']
+}
+
+test "a swap can give a repeat a turning point" {
+  original = found("abc")
+  expect lay_warp(original, 8, :balanced(:wider)) fails :no_turning_point
+
+  colorway = swap_yarns(original, swaps("c>a"))
+  expect described(colorway) == "(aba) 2 a, 1 b"
+  warp = lay_warp(colorway, 8, :balanced(:wider))
+  expect letters_of(warp) == "aabaabaa"
+  expect warp.winding == winding("", "2 a, 1 b", 2, "2 a")
+}
+
+test "a swap can make a band part of the repeat, and the warp follows it" {
+  stream = cycle("x").switch_after(2, cycle("y").switch_after(1, cycle("abc")))
+  :found(original) = find_repeat(compile(stream), 1000) else panic("the budget is enough")
+  colorway = swap_yarns(original, swaps("y>c"))
+  expect described(colorway) == "xx(cab) 1 c, 1 a, 1 b"
+
+  warp = lay_warp(colorway, 14, :whole, striped("1 x"))
+  expect warp.ends == 13
+  expect warp.winding == winding("3 x", "1 c, 1 a, 1 b", 3, "1 x")
+  expect totals(warp) == "4 x, 3 c, 3 a, 3 b"
 }

@@ -1,5 +1,5 @@
 // Lets tests write threads as letters.
-import stripes { Color, Count, Repeat, Stream, Stripe }
+import stripes { Color, Repeat, Stream, Stripe, Warp, Winding }
 
 pub fn threads(letters: Str) -> List<Color> { letters.bytes.map(letter => u32(letter)) }
 
@@ -32,4 +32,16 @@ pub fn striped(written: Str) -> List<Stripe> {
   written.replace(",", "").words().list().chunks(2).map(pair => {
     Stripe { color: pair[1][0], width: pair[0].to_int() else panic("expected a width") }
   })
+}
+
+pub fn letters_of(warp: Warp) -> Text {
+  spelled(List.filled_by(warp.ends, end => warp.color_at(end)))
+}
+
+pub fn totals(warp: Warp) -> Text {
+  warp.end_counts.map((color, count) => "{count} {spelled([color])}").join(", ")
+}
+
+pub fn winding(opening: Str, block: Str = "", times: Int = 0, closing: Str = "") -> Winding {
+  Winding { opening: striped(opening), block: striped(block), times, closing: striped(closing) }
 }

@@ -23,6 +23,13 @@ test "a narrow first stripe that's the end of a wide one isn't a lead-in" {
   expect repeat_of(cycle("xyz").stretch(cycle("aba").stripe_widths(9))) == "(xyzzxyyzx)"
 }
 
+test "mirrored counts give the widths of a repeat with no lead-in" {
+  stream = cycle("ab").stretch(counts([1, 2, 3]).mirror(counts([3])))
+  expect repeat_of(stream) == "(abbaaabbbaab)"
+  :found(repeat) = find_repeat(compile(stream), 1000) else panic("the budget is enough")
+  expect repeat.thread_counts.keys() == ['a', 'b'] and repeat.thread_counts.values() == [6, 6]
+}
+
 test "a border that seems to repeat isn't taken for the repeat" {
   stream = cycle("ab").switch_after(1000, cycle("c"))
   expect repeat_of(stream) == "ab".repeat(500) + "(c)"

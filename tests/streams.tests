@@ -1,4 +1,4 @@
-import stripes { Color, Stream, TooLarge, colors, compile, counts, interleave }
+import stripes { BadStream, Color, Stream, TooLarge, colors, compile, counts, interleave }
 import ./letters { cycle, first, spelled }
 
 expect first(7, cycle("abc")) == "abcabca"
@@ -63,6 +63,13 @@ test "a cycle that couldn't go on forever is refused" {
   expect interleave<stripes.Color>([]) fails :empty
   expect counts([3, 0]) fails :bad_count(0)
   expect counts([-1]) fails :bad_count(-1)
+  expect counts([2, 0, -1]) fails :bad_count(0)
+}
+
+test "a stream's or a machine's refusal can be shown" {
+  expect "{BadStream.empty}" == "a stream can't be made from an empty list"
+  expect "{BadStream.bad_count(0)}" == "a count has to be from 1 to 4294967295, but one is 0"
+  expect "{TooLarge { max_bytes: 135 }}" == "the machine needs more than max_bytes, which is 135"
 }
 
 test "a count may be as large as a u32, and no larger" {

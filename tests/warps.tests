@@ -1,19 +1,7 @@
-import stripes { BadWarp, Fit, Warp, Winding, lay_warp }
-import ./letters { found, spelled, striped }
+import stripes { BadWarp, Fit, lay_warp }
+import ./letters { found, letters_of, spelled, striped, totals, winding }
 
 const most_ends = 4_294_967_295
-
-fn letters_of(warp: Warp) -> Text {
-  spelled(List.filled_by(warp.ends, end => warp.color_at(end)))
-}
-
-fn totals(warp: Warp) -> Text {
-  warp.end_counts.map((color, count) => "{count} {spelled([color])}").join(", ")
-}
-
-fn winding(opening: Str, block: Str = "", times: Int = 0, closing: Str = "") -> Winding {
-  Winding { opening: striped(opening), block: striped(block), times, closing: striped(closing) }
-}
 
 test "an exact fit is cut off where the room ends" {
   warp = lay_warp(found("aaabbaaa"), 30, :exact)
