@@ -34,7 +34,8 @@ test "stripes are as wide as they can be, and hold every thread" (bits: [Bool]) 
 }
 
 // Tries every repeat and every lead-in, shortest first, against three times around the loop.
-fn by_trial(threads: [Color], loop_start: Size) -> (Int, Int) {
+// Returns the sizes of the lead-in and the repeat.
+fn shortest_in_loop(threads: [Color], loop_start: Size) -> (Int, Int) {
   stream = threads + threads[loop_start..] + threads[loop_start..]
   for period in 1..=threads.size {
     for start in 0..=loop_start {
@@ -51,7 +52,7 @@ test "every stream of two colors and up to 12 threads is reduced as far as it ca
       threads = List.filled_by(size, at => u32((bits >> at) & 1))
       for loop_start in 0..size {
         repeat = repeat_of(threads, loop_start)
-        expect (repeat.lead_in.size, repeat.threads.size) == by_trial(threads, loop_start)
+        expect (repeat.lead_in.size, repeat.threads.size) == shortest_in_loop(threads, loop_start)
         expect List.filled_by(size, at => repeat.thread_at(at)) == threads
         expect shortest_of(threads[..loop_start], threads[loop_start..]) == repeat
       }

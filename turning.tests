@@ -1,4 +1,5 @@
-fn by_trial(threads: [Color]) -> List<Int> {
+// Tries every place against every thread.
+fn all_turning_points(threads: [Color]) -> List<Int> {
   size = threads.size
   List.filled_by(2 * size, place => place).filter(place => {
     every at in 0..size { threads[at] == threads[(size + place - 1 - at) % size] }
@@ -9,7 +10,7 @@ test "every repeat of three colors and up to 9 threads has the turning point tha
   for size in 1..=9 {
     for digits in 0..3.pow(size) {
       threads = List.filled_by(size, at => u32(digits / 3.pow(at) % 3))
-      places = by_trial(threads)
+      places = all_turning_points(threads)
       if first_turning_point(threads) is some(first) {
         // A list like `abab` has more than two, but `find_repeat` would have shortened it.
         is_shortest = every cut in 1..size { threads[cut..] + threads[..cut] != threads }

@@ -1,7 +1,7 @@
 // Borders of several bands, which are made by one `switch_after` inside another.
 import random
 import stripes { Color, Stream, TooLarge, compile, counts, find_repeat, interleave }
-import ./letters { cycle, first, repeat_of, spelled }
+import ./letters { cycle, first, spelled, spelled_repeat }
 
 const yarns = "abcdefg"
 
@@ -35,22 +35,22 @@ test "a border of 16,000 bands is found when each is added after the others" {
 
 test "a band may have no threads, or look just like the ground" {
   rest = cycle("z").switch_after(1, cycle("ab").switch_after(4, cycle("ab")))
-  expect repeat_of(cycle("x").switch_after(2, cycle("y").switch_after(0, rest))) == "xxz(ab)"
+  expect spelled_repeat(cycle("x").switch_after(2, cycle("y").switch_after(0, rest))) == "xxz(ab)"
 }
 
 test "a border cuts short the bands that are inside it" {
   border = cycle("x").switch_after(5, cycle("y")).switch_after(3, cycle("z"))
-  expect repeat_of(border.switch_after(4, cycle("ab"))) == "xxxz(ab)"
+  expect spelled_repeat(border.switch_after(4, cycle("ab"))) == "xxxz(ab)"
 }
 
 test "a border can be made of counts" {
   widths = counts([3]).switch_after(1, counts([2]).switch_after(2, counts([1])))
-  expect repeat_of(cycle("ab").stretch(widths)) == "aaabba(ab)"
+  expect spelled_repeat(cycle("ab").stretch(widths)) == "aaabba(ab)"
 }
 
 test "a reversed piece can span several bands" {
   bordered = cycle("x").switch_after(2, cycle("y").switch_after(2, cycle("ab")))
-  expect repeat_of(bordered.reverse(counts([3]))) == "yxxbay(ab)"
+  expect spelled_repeat(bordered.reverse(counts([3]))) == "yxxbay(ab)"
 }
 
 test "two bands take the same budget and size, whichever way they're joined" {
@@ -58,8 +58,8 @@ test "two bands take the same budget and size, whichever way they're joined" {
     cycle("x").switch_after(2, cycle("y").switch_after(3, cycle("ab"))),
     cycle("x").switch_after(2, cycle("y")).switch_after(5, cycle("ab")),
   )
-  expect repeat_of(stream, 19) == "unknown"
-  expect repeat_of(stream, 20) == "xxyyy(ab)"
+  expect spelled_repeat(stream, 19) == "unknown"
+  expect spelled_repeat(stream, 20) == "xxyyy(ab)"
   expect compile(stream, 136) succeeds
   expect compile(stream, 135) fails TooLarge { max_bytes: 135 }
 }
@@ -68,7 +68,7 @@ test "a border's bands may add up to more than a u32" {
   rest = cycle("y").switch_after(4_294_967_295, cycle("z").switch_after(4_294_967_295, cycle("ab")))
   stream = cycle("x").switch_after(2, rest)
   expect first(5, stream) == "xxyyy"
-  expect repeat_of(stream, 1_000_000) == "unknown"
+  expect spelled_repeat(stream, 1_000_000) == "unknown"
 }
 
 // A stream, the threads that it's meant to begin with, and the words and values of its cycles.
@@ -130,11 +130,11 @@ test "a border costs about what its threads would as one band, however its bands
 
     one_band = design_with(cycle(strip.letters + "z").switch_after(width, cycle("xy")), role)
     var enough = 1
-    while repeat_of(one_band, enough) == "unknown" { enough *= 2 }
+    while spelled_repeat(one_band, enough) == "unknown" { enough *= 2 }
 
     // One more thread in the state's lead-in can double what Brent's method takes.
     many_bands = design_with(strip.stream.switch_after(width, cycle("xy")), role)
-    expect repeat_of(many_bands, 2 * (enough + bands)) == repeat_of(one_band, enough)
+    expect spelled_repeat(many_bands, 2 * (enough + bands)) == spelled_repeat(one_band, enough)
   }
 }
 

@@ -15,7 +15,7 @@ fn expect_as_modeled(original: Repeat, swaps: [Swap]) {
 
   before = original.lead_in + original.threads + original.threads + original.threads
   after = before.map(color => swaps.first_where(swap => swap.from == color)?.to else color)
-  (start, period) = by_trial(after.map(color => Int(color)), original.lead_in.size)
+  (start, period) = shortest_in_list(after.map(color => Int(color)), original.lead_in.size)
   once = after[start..start + period]
   hues = Set.of(once).keys()
 
@@ -28,7 +28,7 @@ fn expect_as_modeled(original: Repeat, swaps: [Swap]) {
 }
 
 // Returns the shortest lead-in of the shortest repeat, and that repeat's size.
-fn by_trial(stream: [Int], latest_start: Int) -> (Int, Int) {
+fn shortest_in_list(stream: [Int], latest_start: Int) -> (Int, Int) {
   for period in 1..=stream.size {
     for start in 0..=latest_start {
       if model.repeats(stream, start, period) { return (start, period) }

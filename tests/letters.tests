@@ -13,7 +13,7 @@ pub fn first(count: Size, stream: Stream<Color>) -> Text {
 }
 
 // Writes a stream as its lead-in, and then its repeat in parentheses.
-pub fn repeat_of(stream: Stream<Color>, max_steps: Int = 1_000_000) -> Text {
+pub fn spelled_repeat(stream: Stream<Color>, max_steps: Int = 1_000_000) -> Text {
   match stripes.find_repeat(stripes.compile(stream), max_steps) {
     :found(repeat) => "{spelled(repeat.lead_in)}({spelled(repeat.threads)})"
     :unknown => "unknown"
