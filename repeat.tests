@@ -1,18 +1,16 @@
-import ./stripes { colors, compile, find_repeat }
+import ./stripes { colors }
+import ./test/common { repeat_of }
+import ./tests/letters { in_letters }
 
 // The stream runs through `threads`, and goes back to `loop_start` each time it reaches the end.
-fn repeat_of(threads: [Color], loop_start: Size) -> Repeat {
+fn repeat_of_loop(threads: [Color], loop_start: Size) -> Repeat {
   stream = colors(threads).switch_after(u32(loop_start), colors(threads[loop_start..]))
-  :found(repeat) = find_repeat(compile(stream), 10_000_000) else panic("the budget is enough")
-  repeat
+  repeat_of(stream, 10_000_000)
 }
 
-fn reduced(letters: Str, loop_start: Size) -> Text {
-  repeat = repeat_of(letters.bytes.map(letter => u32(letter)), loop_start)
-  "{spelled(repeat.lead_in)}({spelled(repeat.threads)})"
+fn reduced(written: Str, loop_start: Size) -> Text {
+  in_letters(repeat_of_loop(letters.threads(written), loop_start))
 }
-
-fn spelled(colors: [Color]) -> Text { colors.map(color => u8(color)).utf8_lossy() }
 
 expect reduced("a", 0) == "(a)"
 expect reduced("ababab", 0) == "(ab)"
@@ -21,7 +19,7 @@ expect reduced("xbabab", 2) == "x(ba)"
 expect reduced("cabcabc", 4) == "(cab)"
 
 test "colors are counted in one repeat, without the lead-in" {
-  counts = repeat_of([9, 5, 0, 5, 5, 0, 5], 1).thread_counts
+  counts = repeat_of_loop([9, 5, 0, 5, 5, 0, 5], 1).thread_counts
   expect counts.keys() == [5, 0] and counts.values() == [2, 1]
 }
 
@@ -51,7 +49,7 @@ test "every stream of two colors and up to 12 threads is reduced as far as it ca
     for bits in 0..1 << size {
       threads = List.filled_by(size, at => u32((bits >> at) & 1))
       for loop_start in 0..size {
-        repeat = repeat_of(threads, loop_start)
+        repeat = repeat_of_loop(threads, loop_start)
         expect (repeat.lead_in.size, repeat.threads.size) == shortest_in_loop(threads, loop_start)
         expect List.filled_by(size, at => repeat.thread_at(at)) == threads
         expect shortest_of(threads[..loop_start], threads[loop_start..]) == repeat
@@ -63,7 +61,7 @@ test "every stream of two colors and up to 12 threads is reduced as far as it ca
 test "one odd thread makes the whole cycle the repeat, though its size has 240 divisors" {
   var threads = List.filled(720_720, u32(0))
   threads[each(0, 360_360, 720_719)] = 1
-  expect repeat_of(threads, 0).threads.size == 720_720
+  expect repeat_of_loop(threads, 0).threads.size == 720_720
   expect shortest_of([], threads).threads.size == 720_720
 }
 

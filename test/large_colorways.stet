@@ -1,15 +1,6 @@
 // Makes colorways that are too large for the other tests.
-import stripes { Color, Repeat, Stream, Swap, colors, counts, interleave, swap_yarns }
-
-fn check(holds: Bool, what: Str) {
-  if not holds { panic("expected {what}") }
-}
-
-fn repeat_of(stream: Stream<Color>) -> Repeat {
-  machine = stripes.compile(stream)
-  :found(repeat) = stripes.find_repeat(machine, 1_000_000_000) else panic("expected a repeat")
-  repeat
-}
+import stripes { Swap, colors, counts, interleave, swap_yarns }
+import ./common { check, repeat_of }
 
 // Each of a million yarns is swapped for the next. Their low bits are all the same.
 fn many_swaps() {

@@ -1,18 +1,6 @@
 // Lays warps that are too large for the other tests.
-import stripes { Color, Fit, Repeat, Stream, Stripe, Warp, colors, counts, lay_warp }
-
-const most_ends = 4_294_967_295
-const fits: List<Fit> = [:exact, :whole, :balanced(:first), :balanced(:second), :balanced(:wider)]
-
-fn check(holds: Bool, what: Str) {
-  if not holds { panic("expected {what}") }
-}
-
-fn repeat_of(stream: Stream<Color>) -> Repeat {
-  machine = stripes.compile(stream)
-  :found(repeat) = stripes.find_repeat(machine, 1_000_000_000) else panic("expected a repeat")
-  repeat
-}
+import stripes { Repeat, Stripe, Warp, colors, counts, lay_warp }
+import ./common { check, fits, most_ends, repeat_of }
 
 // Checks both sides of each stripe against the warp, and returns the end that comes next.
 fn check_stripes(warp: Warp, list: [Stripe], from: Int) -> Int {

@@ -1,6 +1,7 @@
 // Borders of several bands, which are made by one `switch_after` inside another.
 import random
-import stripes { Color, Stream, TooLarge, compile, counts, find_repeat, interleave }
+import stripes { Color, Stream, TooLarge, compile, counts, interleave }
+import ../test/common { repeat_of }
 import ./letters { cycle, first, spelled, spelled_repeat }
 
 const yarns = "abcdefg"
@@ -8,8 +9,7 @@ const yarns = "abcdefg"
 fn yarn(band: Int) -> Str { yarns[band % yarns.size..][..1] }
 
 fn check_16_000_bands(stream: Stream<Color>) {
-  outcome = find_repeat(compile(stream), 100_000_000)
-  :found(repeat) = outcome else panic("the repeat is unknown")
+  repeat = repeat_of(stream, 100_000_000)
   expect spelled(repeat.threads) == "xy"
   expect repeat.lead_in.size == 1_600_000
   expect spelled(repeat.lead_in.last_items(100)) == "e".repeat(100)

@@ -1,14 +1,12 @@
-import stripes { Repeat, Swap, SwappedTwice, compile, find_repeat, lay_warp, swap_yarns }
-import ./letters { cycle, found, letters_of, spelled, striped, totals, winding }
+import stripes { Repeat, Swap, SwappedTwice, lay_warp, swap_yarns }
+import ../test/common { repeat_of }
+import ./letters { cycle, found, in_letters, letters_of, striped, totals, winding }
 
 // Reads swaps that are written like "a>b b>c".
 fn swaps(written: Str) -> List<Swap> { written.words().map(w => Swap { from: w[0], to: w[2] }) }
 
 // Writes the lead-in, the repeat in parentheses, and then the counts in their order.
-fn described(repeat: Repeat) -> Text {
-  counts = repeat.thread_counts.map((color, count) => "{count} {spelled([color])}").join(", ")
-  "{spelled(repeat.lead_in)}({spelled(repeat.threads)}) {counts}"
-}
+fn described(repeat: Repeat) -> Text { "{in_letters(repeat)} {totals(repeat.thread_counts)}" }
 
 test "a yarn is swapped, and the original is unchanged" {
   original = found("aaabbaaa")
@@ -80,12 +78,11 @@ test "a swap can give a repeat a turning point" {
 
 test "a swap can make a band part of the repeat, and the warp follows it" {
   stream = cycle("x").switch_after(2, cycle("y").switch_after(1, cycle("abc")))
-  :found(original) = find_repeat(compile(stream), 1000) else panic("the budget is enough")
-  colorway = swap_yarns(original, swaps("y>c"))
+  colorway = swap_yarns(repeat_of(stream), swaps("y>c"))
   expect described(colorway) == "xx(cab) 1 c, 1 a, 1 b"
 
   warp = lay_warp(colorway, 14, :whole, striped("1 x"))
   expect warp.ends == 13
   expect warp.winding == winding("3 x", "1 c, 1 a, 1 b", 3, "1 x")
-  expect totals(warp) == "4 x, 3 c, 3 a, 3 b"
+  expect totals(warp.end_counts) == "4 x, 3 c, 3 a, 3 b"
 }

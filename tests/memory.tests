@@ -2,6 +2,7 @@
 // Nor should a warp's number of ends.
 import stripes { Color, Fit, Outcome, Stream, compile, counts, find_repeat, interleave, lay_warp }
 import tasks
+import ../test/common { most_ends, repeat_of }
 import ./letters { cycle, found, spelled, striped }
 import ./samples { sample }
 
@@ -34,7 +35,7 @@ test "a random design takes memory for its answer, however long its state takes 
   delay = each(Delay.all)
   for seed in 0..30 {
     stream = sample(u64(seed), seed % 3).stream
-    :found(expected) = find_repeat(compile(stream), 1_000_000) else panic("the design is small")
+    expected = repeat_of(stream, 1_000_000)
     bytes = (32 << 10) + 32 * (expected.lead_in.size + expected.threads.size)
     expect find_within(bytes, delayed(stream, delay)) == :found(expected)
   }
@@ -45,6 +46,6 @@ test "a warp takes no memory for its ends, or for the width of its edge" {
   fit = each(Fit.exact, :whole, :balanced(:wider))
   edge = striped(each("", "1000000000 x, 1000000000 a"))
   limits = tasks.Limits { memory: 32 << 10 }
-  warp = tasks.isolated(limits: limits, () => lay_warp(repeat, 4_294_967_295, fit, edge))
-  expect warp.ends > 4_294_967_290 and warp.end_counts.values().sum() == warp.ends
+  warp = tasks.isolated(limits: limits, () => lay_warp(repeat, most_ends, fit, edge))
+  expect warp.ends > most_ends - 5 and warp.end_counts.values().sum() == warp.ends
 }

@@ -1,5 +1,6 @@
 import stripes { compile, counts, find_repeat }
-import ./letters { cycle, spelled, spelled_repeat }
+import ../test/common { repeat_of }
+import ./letters { cycle, spelled, spelled_repeat, totals }
 
 expect spelled_repeat(cycle("a")) == "(a)"
 expect spelled_repeat(cycle("abc").stretch(counts([2, 1]))) == "(aabccabbc)"
@@ -26,8 +27,7 @@ test "a narrow first stripe that's the end of a wide one isn't a lead-in" {
 test "mirrored counts give the widths of a repeat with no lead-in" {
   stream = cycle("ab").stretch(counts([1, 2, 3]).mirror(counts([3])))
   expect spelled_repeat(stream) == "(abbaaabbbaab)"
-  :found(repeat) = find_repeat(compile(stream), 1000) else panic("the budget is enough")
-  expect repeat.thread_counts.keys() == ['a', 'b'] and repeat.thread_counts.values() == [6, 6]
+  expect totals(repeat_of(stream).thread_counts) == "6 a, 6 b"
 }
 
 test "a border that seems to repeat isn't taken for the repeat" {

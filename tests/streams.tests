@@ -1,5 +1,5 @@
 import stripes { BadStream, Color, Stream, TooLarge, colors, compile, counts, interleave }
-import ./letters { cycle, first, spelled }
+import ./letters { cycle, first, read, spelled }
 
 expect first(7, cycle("abc")) == "abcabca"
 expect first(12, cycle("abc").stretch(counts([2, 1]))) == "aabccabbcaab"
@@ -17,11 +17,6 @@ expect first(8, cycle("xy").stretch(cycle("aabccc").stripe_widths(9))) == "xxyxx
 expect first(8, cycle("xy").stretch(cycle("aaaaab").stripe_widths(3))) == "xxxyyxyy"
 expect first(8, cycle("xy").stretch(cycle("a").stripe_widths(3))) == "xxxyyyxx"
 expect first(8, cycle("xy").stretch(counts([5, 5, 7]).stripe_widths(9))) == "xxyxxyxx"
-
-fn read(count: Size, stream: Stream<Color>) -> List<Color> {
-  var reader = compile(stream).reader()
-  reader.read(count)
-}
 
 test "each call keeps every bit of a color" {
   a: Color = each(0, 0xffff_ffff)

@@ -1,9 +1,8 @@
 // Compares warps with a slow, plain model. It holds every thread and tries every choice, and shares
 // no code with the package.
 import stripes { BadWarp, Color, Fit, Repeat, Stripe, Winding, lay_warp }
+import ../test/common { fits }
 import ./letters { found, striped }
-
-const fits: List<Fit> = [:exact, :whole, :balanced(:first), :balanced(:second), :balanced(:wider)]
 
 // Grows a run outward from a place, which is in half threads, until it won't fit in the room.
 fn centered(threads: [Color], place: Int, room: Int) -> List<Color> {

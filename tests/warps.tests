@@ -1,20 +1,19 @@
 import stripes { BadWarp, Fit, lay_warp }
+import ../test/common { most_ends }
 import ./letters { found, letters_of, spelled, striped, totals, winding }
-
-const most_ends = 4_294_967_295
 
 test "an exact fit is cut off where the room ends" {
   warp = lay_warp(found("aaabbaaa"), 30, :exact)
   expect letters_of(warp) == "aaabbaaa".repeat(3) + "aaabba"
   expect warp.winding == winding("3 a", "2 b, 6 a", 3, "2 b, 1 a")
-  expect totals(warp) == "22 a, 8 b"
+  expect totals(warp.end_counts) == "22 a, 8 b"
 }
 
 test "a whole fit leaves ends unused" {
   warp = lay_warp(found("aaabbaaa"), 30, :whole)
   expect letters_of(warp) == "aaabbaaa".repeat(3)
   expect warp.winding == winding("3 a", "2 b, 6 a", 2, "2 b, 3 a")
-  expect totals(warp) == "18 a, 6 b"
+  expect totals(warp.end_counts) == "18 a, 6 b"
 }
 
 test "a whole fit has the edges, the lead-in and at least one repeat" {
@@ -24,7 +23,7 @@ test "a whole fit has the edges, the lead-in and at least one repeat" {
   warp = lay_warp(repeat, 18, :whole, edge)
   expect letters_of(warp) == "ybbxaabaabaabbby"
   expect warp.winding == winding("1 y, 2 b, 1 x", "2 a, 1 b", 2, "2 a, 3 b, 1 y")
-  expect totals(warp) == "2 y, 7 b, 1 x, 6 a"
+  expect totals(warp.end_counts) == "2 y, 7 b, 1 x, 6 a"
 }
 
 test "a balanced fit takes the wider body, unless a turning point is asked for" {
@@ -44,28 +43,28 @@ test "a solid repeat between edges of its color is one stripe" {
   warp = lay_warp(found("a"), 10, :exact, striped("2 a"))
   expect letters_of(warp) == "aaaaaaaaaa"
   expect warp.winding == winding("10 a")
-  expect totals(warp) == "10 a"
+  expect totals(warp.end_counts) == "10 a"
 }
 
 test "an exact fit can end inside the lead-in" {
   warp = lay_warp(found("ab", lead_in: "xxx"), 2, :exact)
   expect letters_of(warp) == "xx"
   expect warp.winding == winding("2 x")
-  expect totals(warp) == "2 x"
+  expect totals(warp.end_counts) == "2 x"
 }
 
 test "four billion ends are answered at once" {
   warp = lay_warp(found("aab"), 4_000_000_000, :exact)
   expect warp.ends == 4_000_000_000 and warp.color_at(3_999_999_998) == 'b'
   expect warp.winding == winding("", "2 a, 1 b", 1_333_333_333, "1 a")
-  expect totals(warp) == "2666666667 a, 1333333333 b"
+  expect totals(warp.end_counts) == "2666666667 a, 1333333333 b"
 }
 
 test "a solid repeat fills the most ends at once, though it has no block" {
   fit = each(Fit.exact, :whole, :balanced(:wider))
   warp = lay_warp(found("a"), most_ends, fit, striped("1 x, 1 x, 3 a"))
   expect warp.winding == winding("2 x, {most_ends - 4} a, 2 x")
-  expect totals(warp) == "4 x, {most_ends - 4} a"
+  expect totals(warp.end_counts) == "4 x, {most_ends - 4} a"
 }
 
 test "a block that's wound once may begin and end with one color" {
@@ -79,7 +78,7 @@ test "an edge can take all but one of the most ends" {
   middle = List.filled_by(5, at => warp.color_at(most_ends / 2 - 2 + at))
   expect spelled(middle) == "xyayx" and warp.color_at(most_ends - 1) == 'x'
   expect warp.winding == winding("2147483646 x, 1 y, 1 a, 1 y, 2147483646 x")
-  expect totals(warp) == "4294967292 x, 2 y, 1 a"
+  expect totals(warp.end_counts) == "4294967292 x, 2 y, 1 a"
 }
 
 test "a bad number is refused before anything else" {
