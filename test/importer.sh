@@ -2,15 +2,7 @@
 # Checks what a program that adds the package can export, and what it can't reach. The types and
 # calls are read from the source, so that a new one is covered too.
 set -eu
-
-package=$PWD
-program=$(mktemp -d)
-trap 'rm -rf "$program"' EXIT
-cd "$program"
-
-cp "$package/package.stet" .
-echo 'import loom/stripes' > user.stet
-stet add "$package" loom/stripes
+. test/common.sh
 
 # Every public type crosses to Python, apart from those that only the package may make.
 types=$(sed -nE 's/^pub (type|data) ([A-Za-z]+).*/\2/p' "$package/stripes.stet" |
