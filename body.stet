@@ -1,6 +1,5 @@
 // The part of a warp that's between its edges.
-import ./machine { Color }
-import ./values { Stripe, woven }
+import ./values { Color, Stripe, woven }
 
 // The first `size` threads of `lead_in` and then `cycle` laid end to end.
 pub data Body { lead_in: List<Color>, cycle: List<Color>, size: Size }

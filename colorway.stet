@@ -1,8 +1,7 @@
 // Swaps the yarns of a repeat that's already been found.
-import ./machine { Color }
-import ./plan { Position }
+import ./position { Position }
 import ./repeat { Repeat, shortest_of }
-import ./values { Swap, SwappedTwice }
+import ./values { Color, Swap, SwappedTwice }
 
 pub fn swap_yarns(found: Repeat, swaps: [Swap]) -> Repeat fails SwappedTwice {
   claim fails == names_a_color_twice(swaps)

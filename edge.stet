@@ -1,6 +1,5 @@
 // A warp's edge. It's kept as stripes, since one of them can be billions of threads wide.
-import ./machine { Color }
-import ./values { Stripe, woven }
+import ./values { Color, Stripe, woven }
 
 part proofs/edge
 

@@ -1,10 +1,9 @@
 // Fits a repeat into the room between a warp's edges, or says why it can't.
 import ./body { Body }
-import ./machine { Color }
-import ./plan { Position }
+import ./position { Position }
 import ./repeat { Repeat }
 import ./turning { around, endless, first_turning_point, has_turning_point, is_turning_point }
-import ./values { BadWarp, Center, Fit }
+import ./values { BadWarp, Center, Color, Fit }
 
 // A loom's ends, and how many of them the two edges want, which may be more than there are.
 pub data Room { ends: u32, edges: Int } where edges >= 0

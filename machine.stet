@@ -4,12 +4,13 @@
 // thread, is passed from each instruction to the next. Each instruction names its successor, so
 // there are no calls or jumps, and all that lasts between pulls is a fixed list of words.
 import ./layout
-import ./plan { Plan, Position }
+import ./plan { Plan }
+import ./position { Position }
 import ./run { Run, Snapshot }
+import ./values { Color }
 
 part proofs/machine
 
-pub type Color = u32
 pub type Address = u32   // A position in the code.
 pub type Register = u32  // A position in a reader's words.
 

@@ -3,6 +3,8 @@
 
 part proofs/plan
 
+import ./position { Position }
+
 pub type Plan =
   | cycle(values: List<u32>)
   | stretch(source: Frozen<Plan>, widths: Frozen<Plan>)
@@ -16,9 +18,6 @@ pub type Plan =
   | stripe_widths(source: Frozen<Plan>, widest: u32)
 
 // The rest is only for claims. It says what a plan means, with no instructions or state.
-
-// Unlike an Int in an `every`, this has no upper limit.
-pub spec data Position { index: Int }
 
 // The value at any position of the stream, counting from 0.
 pub spec fn Plan.at(self, index: Int) -> u32 {

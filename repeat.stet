@@ -1,8 +1,8 @@
 // Reduces a repeat to the shortest one that can be seen in the threads. A machine's state often
 // takes longer to come around than its colors do, as it does for the cycle `abab`.
-import ./machine { Color, Machine, Reader }
-import ./plan { Position }
-import ./values { Stripe, woven }
+import ./machine { Machine, Reader }
+import ./position { Position }
+import ./values { Color, Stripe, woven }
 
 part proofs/repeat
 

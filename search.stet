@@ -1,6 +1,6 @@
 // Finds where a machine's state comes around, by Brent's method.
 import ./machine { Machine, same_words_pull_alike }
-import ./plan { Position }
+import ./position { Position }
 import ./repeat { Loop, Repeat, is_shortest, repeats, reproduces }
 
 part proofs/search

@@ -12,28 +12,31 @@ import ./compiler
 import ./fit { ample_room, is_fitted, lacks_turning_point }
 import ./layout
 import ./machine
-import ./plan { Plan, Position }
+import ./plan { Plan }
+import ./position { Position }
 import ./repeat
 import ./search
 import ./values
 import ./warp
 
-pub type Center = values.Center
-
-// A thread's color is any u32 that you choose, such as 0xRRGGBB or a yarn's number.
-pub type Color = machine.Color
 pub type Machine = machine.Machine
 pub type Reader = machine.Reader
 pub type Outcome = search.Outcome
 pub type Repeat = repeat.Repeat
-pub type Stripe = values.Stripe
-pub type TooLarge = values.TooLarge
-pub type Fit = values.Fit
 pub type Warp = warp.Warp
-pub type Winding = values.Winding
-pub type BadWarp = values.BadWarp
+
+// A thread's color is any u32 that you choose, such as 0xRRGGBB or a yarn's number.
+pub type Color = values.Color
+pub type Stripe = values.Stripe
 pub type Swap = values.Swap
+pub type Fit = values.Fit
+pub type Center = values.Center
+pub type Winding = values.Winding
+
+pub type BadStream = values.BadStream
+pub type TooLarge = values.TooLarge
 pub type SwappedTwice = values.SwappedTwice
+pub type BadWarp = values.BadWarp
 
 // A width, or the length of a piece. It's never 0, so every stream always has a next thread.
 pub type Count = distinct u32 where it >= 1
@@ -48,17 +51,6 @@ pub type Stream<T> {
   claim @plan.is_sound()
   claim @plan.is_at_most(@largest)
   claim @may_have_zero or @plan.is_positive()
-
-pub type BadStream = empty | bad_count(Int)
-
-BadStream is Shown {
-  fn text(self) -> Text {
-    match self {
-      :empty => "a stream can't be made from an empty list"
-      :bad_count(count) => "a count has to be from 1 to {u32.max_value()}, but one is {count}"
-    }
-  }
-}
 
 pub const default_max_bytes: u32 = 64 << 20
 

@@ -1,7 +1,7 @@
 // Finds the places about which a repeat, laid end to end in both directions, reads the same both
 // ways. Places are counted in half threads: 0 is just before the first thread, and 1 is on it.
-import ./machine { Color }
-import ./plan { Position }
+import ./position { Position }
+import ./values { Color }
 
 part proofs/turning
 

@@ -6,7 +6,7 @@
 
 pub module
 
-import ./machine { Color }
+pub type Color = u32
 
 pub data Stripe { color: Color, width: Int }
 
@@ -24,6 +24,17 @@ pub type Center = first | second | wider
 // Wind `opening`, then `block` that many `times`, and then `closing`. Each stripe is a whole stripe
 // of the warp. The block is one repeat wide, or else everything is in the opening.
 pub data Winding { opening: List<Stripe>, block: List<Stripe>, times: Int, closing: List<Stripe> }
+
+pub type BadStream = empty | bad_count(Int)
+
+BadStream is Shown {
+  fn text(self) -> Text {
+    match self {
+      :empty => "a stream can't be made from an empty list"
+      :bad_count(count) => "a count has to be from 1 to {u32.max_value()}, but one is {count}"
+    }
+  }
+}
 
 // The machine would take more memory than `compile` was allowed to use.
 pub data TooLarge { max_bytes: u32 }

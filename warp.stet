@@ -2,9 +2,8 @@
 import ./body { Body, framed }
 import ./edge { Edge }
 import ./fit { Room, ample_room, fitted, is_fitted, lacks_turning_point }
-import ./machine { Color }
 import ./repeat { Repeat, are_counts_of, are_stripes_of }
-import ./values { BadWarp, Fit, Stripe, Winding, woven }
+import ./values { BadWarp, Color, Fit, Stripe, Winding, woven }
 import ./winding { count_ends, wind }
 
 pub type Warp {
