@@ -2,7 +2,9 @@
 import ./body { Body }
 import ./position { Position }
 import ./repeat { Repeat }
-import ./turning { around, endless, first_turning_point, has_turning_point, is_turning_point }
+import ./turning {
+  endless, endless_thread, first_turning_point, has_turning_point, is_turning_point,
+}
 import ./values { BadWarp, Center, Color, Fit }
 
 // A loom's ends, and how many of them the two edges want, which may be more than there are.
@@ -16,15 +18,12 @@ fn Room.check_fits(self, least: Int) {
 
 // Returns the widest body that the fit allows.
 pub fn fitted(found: Repeat, fit: Fit, room: Room) -> Body fails BadWarp {
-  claim if succeeds {
-    is_fitted(result.threads(), found, fit, room.ends - room.edges)
-  }
-
-  claim if succeeds { 0 < result.size <= room.ends - room.edges }
+  claim if succeeds { is_fitted(result.threads(), found, fit, room.size()) }
+  claim if succeeds { 0 < result.size <= room.size() }
   claim if succeeds and fit is :balanced(_) { result.threads() == result.threads().reversed() }
   claim (fails BadWarp.no_turning_point) == lacks_turning_point(found, fit)
   claim if not lacks_turning_point(found, fit) {
-    succeeds or (room.ends - room.edges < ample_room(found, fit) and fails BadWarp.too_few_ends(_))
+    succeeds or (room.size() < ample_room(found, fit) and fails BadWarp.too_few_ends(_))
   }
 
   match fit {
@@ -47,25 +46,24 @@ fn from_beginning(found: Repeat, size: Size) -> Body {
 
 fn balanced(threads: [Color], center: Center, room: Room) -> Body {
   require threads.size > 0
-  claim if succeeds {
-    is_balanced(result.threads(), threads, room.ends - room.edges)
-  }
-
+  claim if succeeds { is_balanced(result.threads(), threads, room.size()) }
   claim if succeeds { result.threads() == result.threads().reversed() }
 
   first = first_turning_point(threads) else fail BadWarp.no_turning_point
   second = first + threads.size
-  (preferred, other) = match center {
-    :first => (first, first)
-    :second => (second, second)
-    :wider => (first, second)
+  is_second_wider = width_at_most(second, room.size()) > width_at_most(first, room.size())
+  first_needs = width_at_least(first, threads.size)
+  second_needs = width_at_least(second, threads.size)
+  (place, least) = match center {
+    :first => (first, first_needs)
+    :second => (second, second_needs)
+    // If either run holds a repeat, the wider one does.
+    :wider => (if is_second_wider { second } else { first }, min(first_needs, second_needs))
   }
 
-  room.check_fits(min(narrowest(preferred, threads.size), narrowest(other, threads.size)))
-  is_other_wider = widest(other, room.size()) > widest(preferred, room.size())
-  place = if is_other_wider { other } else { preferred }
+  room.check_fits(least)
   proof turning.turns_again(threads, first, second, 1)
-  centered_on(threads, place, widest(place, room.size()))
+  centered_on(threads, place, width_at_most(place, room.size()))
 }
 
 fn centered_on(threads: [Color], place: Int, size: Size) -> Body {
@@ -74,14 +72,14 @@ fn centered_on(threads: [Color], place: Int, size: Size) -> Body {
   claim result.threads() == result.threads().reversed()
 
   start = (place - size) / 2
-  cycle = List.filled_by(threads.size, at => around(threads, start + at))
+  cycle = List.filled_by(threads.size, at => endless_thread(threads, start + at))
   Body { lead_in: [], cycle, size }
 }
 
 // A run that's centered on a thread has an odd width, and one that's between two has an even width.
-fn widest(place: Int, at_most: Int) -> Int { at_most - (place + at_most) % 2 }
+fn width_at_most(place: Int, most: Int) -> Int { most - (place + most) % 2 }
 
-fn narrowest(place: Int, at_least: Int) -> Int { at_least + (place + at_least) % 2 }
+fn width_at_least(place: Int, least: Int) -> Int { least + (place + least) % 2 }
 
 // The claims above are written in terms of these definitions, which are never compiled.
 

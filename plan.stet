@@ -26,7 +26,7 @@ pub spec fn Plan.at(self, index: Int) -> u32 {
   decreases (@call_count(), 0, 0)
 
   match self {
-    :cycle(values) => if values.is_empty() { 0 } else { values[around(index, values.size)] }
+    :cycle(values) => if values.is_empty() { 0 } else { values[remainder(index, values.size)] }
     :stretch(source, widths) => source.at(widths.piece(index))
     :interleave(sources, lengths) => {
       if sources.is_empty() { return 0 }
@@ -135,7 +135,7 @@ pub spec fn Plan.turn(self, count: Int, index: Int) -> Int {
   claim 0 <= result < count
   decreases (@call_count(), 3, 0)
 
-  around(@piece(index), count)
+  remainder(@piece(index), count)
 }
 
 // How many of the positions before `index` belong to the stream whose number is `turn`.
@@ -175,7 +175,7 @@ pub spec fn Plan.call_count(self) -> Int {
   }
 }
 
-pub spec fn around(index: Int, size: Int) -> Int {
+pub spec fn remainder(index: Int, size: Int) -> Int {
   opaque
 
   require size > 0

@@ -3,7 +3,7 @@
 import ./border { Band, bands_of, start_of }
 import ./layout { Node, is_compiled }
 import ./machine { Program }
-import ./plan { Plan, around, or_ones }
+import ./plan { Plan, remainder, or_ones }
 
 part proofs/states, proofs/pulls
 

@@ -6,7 +6,7 @@ import ./values { Color }
 part proofs/turning
 
 // Returns the thread at any position, even one that's before the first.
-pub fn around(threads: [Color], at: Int) -> Color {
+pub fn endless_thread(threads: [Color], at: Int) -> Color {
   require threads.size > 0
   claim result == endless(threads, at)
 
@@ -43,8 +43,8 @@ pub fn first_turning_point(threads: [Color]) -> Int? {
       return (ahead - behind).floor_mod(threads.size)
     }
 
-    forward = around(threads, ahead + matched)
-    backward = around(threads, -1 - behind - matched)
+    forward = endless_thread(threads, ahead + matched)
+    backward = endless_thread(threads, -1 - behind - matched)
     proof mismatch_keeps_least(threads, ahead, behind, matched)
     matched += 1
     if forward != backward {

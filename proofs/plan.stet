@@ -33,13 +33,13 @@ pub proof fn piece_at(lengths: Plan, piece: Int, offset: Int) {
   if found > piece { total_grows(lengths, piece + 1, found) }
 }
 
-pub proof fn around_steps(index: Int, size: Int) {
+pub proof fn remainder_steps(index: Int, size: Int) {
   require size > 0, index >= 0
-  claim around(index, size)
-    == if around(index - 1, size) + 1 == size { 0 } else { around(index - 1, size) + 1 }
-  claim around(index, size) == index % size
-  claim around(index - size, size) == around(index, size)
-  claim around(-1, size) == size - 1
+  claim remainder(index, size)
+    == if remainder(index - 1, size) + 1 == size { 0 } else { remainder(index - 1, size) + 1 }
+  claim remainder(index, size) == index % size
+  claim remainder(index - size, size) == remainder(index, size)
+  claim remainder(-1, size) == size - 1
 }
 
 pub proof fn pieces_of_one(index: Int) {
@@ -55,7 +55,7 @@ proof fn share_in_piece(lengths: Plan, count: Int, turn: Int, piece: Int, offset
   require lengths.is_positive(), count > 0, piece >= 0, 0 <= offset <= lengths.at(piece)
   claim lengths.share(count, turn, lengths.total(piece) + offset)
     == lengths.share(count, turn, lengths.total(piece))
-      + if around(piece, count) == turn { offset } else { 0 }
+      + if remainder(piece, count) == turn { offset } else { 0 }
   decreases offset
 
   if offset > 0 {
@@ -67,17 +67,17 @@ proof fn share_in_piece(lengths: Plan, count: Int, turn: Int, piece: Int, offset
 // The stream whose turn comes in `wait` more pieces has given just its earlier turns.
 proof fn share_before_turn(lengths: Plan, count: Int, piece: Int, wait: Int) {
   require lengths.is_positive(), piece >= 0, 0 <= wait < count
-  claim lengths.share(count, around(piece + wait, count), lengths.total(piece))
+  claim lengths.share(count, remainder(piece + wait, count), lengths.total(piece))
     == lengths.earlier_turns(count, piece + wait)
   decreases piece
 
   if piece > 0 {
-    share_in_piece(lengths, count, around(piece + wait, count), piece - 1, lengths.at(piece - 1))
+    share_in_piece(lengths, count, remainder(piece + wait, count), piece - 1, lengths.at(piece - 1))
     if wait + 1 < count {
       share_before_turn(lengths, count, piece - 1, wait + 1)
     } else {
       share_before_turn(lengths, count, piece - 1, 0)
-      around_steps(piece + wait, count)
+      remainder_steps(piece + wait, count)
     }
   }
 }
@@ -106,7 +106,7 @@ pub proof fn interleave_by_pieces(
   pieces = or_ones(lengths)
   piece_at(pieces, piece, offset)
   share_before_turn(pieces, sources.size, piece, 0)
-  share_in_piece(pieces, sources.size, around(piece, sources.size), piece, offset)
+  share_in_piece(pieces, sources.size, remainder(piece, sources.size), piece, offset)
 }
 
 pub proof fn interleave_by_threads(whole: Plan, sources: List<Frozen<Plan>>, index: Int) {

@@ -135,7 +135,7 @@ spec fn Visit.cycle(self, values: [u32], count: Int) -> Visit {
   claim result.follows(self) and result.gives(count)
 
   unfold layout.is_written(@run.program, @node)
-  plan.around_steps(count, values.size)
+  plan.remainder_steps(count, values.size)
   @step()
 }
 
@@ -188,7 +188,7 @@ spec fn Visit.interleave(self, sources: Int, lengths: Plan, count: Int) -> Visit
 
   unfold layout.is_written(@run.program, @node)
   plan.piece_bounds(lengths, count - 1)
-  plan.around_steps(lengths.piece(count), sources)
+  plan.remainder_steps(lengths.piece(count), sources)
   turn = lengths.turn(sources, count)
   if @node.plan is :interleave(_, none) {
     plan.pieces_of_one(count - 1)

@@ -64,7 +64,7 @@ spec fn own_words_are_at(node: Node, words: [u32], count: Int) -> Bool {
   second = word(words, node.start.words + 1)
   match node.plan {
     :cycle(values) =>
-      values.size > 0 and first == node.start.values + around(count - 1, values.size)
+      values.size > 0 and first == node.start.values + remainder(count - 1, values.size)
     :stretch(source, widths) => first == left_in_piece(widths, count)
       and (first == 0 or second == source.at(widths.piece(count - 1)))
     :interleave(sources, lengths) => sources.size > 0
