@@ -195,7 +195,7 @@ pub spec fn extent_of(program: Program) -> Extent {
 }
 
 pub spec fn Node.has_room_in(self, program: Program) -> Bool {
-  extent_of(program).bytes() <= 0xffff_ffff
+  extent_of(program).bytes() <= u32.max_value()
     and 0 <= @entry < program.code.size
     and 0 <= @next <= machine.done
     and Extent {}.is_within(@start)

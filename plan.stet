@@ -1,9 +1,8 @@
 // A stream as its calls describe it, before it's compiled. Colors and counts are both plain numbers
 // here. Parts are shared and never change, so a plan holds no position, and is cheap to reuse.
+import ./position { Position }
 
 part proofs/plan
-
-import ./position { Position }
 
 pub type Plan =
   | cycle(values: List<u32>)

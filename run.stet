@@ -90,7 +90,7 @@ spec fn Snapshot.go(self, at: Int) -> Snapshot { Snapshot { ..self, at } }
 spec fn Snapshot.load(self, thread: u32) -> Snapshot { Snapshot { ..self, thread } }
 
 spec fn Snapshot.set(self, register: Int, value: Int) -> Snapshot? {
-  if not (0 <= register < @words.size and 0 <= value <= 0xffff_ffff) { return none }
+  if not (0 <= register < @words.size and 0 <= value <= u32.max_value()) { return none }
   Snapshot { ..self, words: @words.with_item_at(register, u32(value)) }
 }
 

@@ -68,7 +68,7 @@ pub fn colors(cycle: [Color]) -> Stream<Color> fails BadStream {
 
 // Goes around these counts forever.
 pub fn counts(cycle: [Int]) -> Stream<Count> fails BadStream {
-  claim fails == (cycle.is_empty() or any count in cycle { count < 1 or count > 0xffff_ffff })
+  claim fails == (cycle.is_empty() or any count in cycle { count < 1 or count > u32.max_value() })
   claim if succeeds {
     every at: Position {
       if at.index >= 0 { result.at(at.index) == cycle[at.index % cycle.size] }

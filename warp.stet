@@ -74,5 +74,6 @@ pub spec fn Warp.threads(self) -> List<Color> { framed(@body.threads(), @edge.st
 pub spec fn Warp.body_threads(self) -> List<Color> { @body.threads() }
 
 pub spec fn has_bad_number(ends: Int, edge: [Stripe]) -> Bool {
-  not (1 <= ends <= 4_294_967_295 and every stripe in edge { 1 <= stripe.width <= 4_294_967_295 })
+  most = u32.max_value()
+  not (1 <= ends <= most and every stripe in edge { 1 <= stripe.width <= most })
 }

@@ -65,7 +65,8 @@ test "two bands take the same budget and size, whichever way they're joined" {
 }
 
 test "a border's bands may add up to more than a u32" {
-  rest = cycle("y").switch_after(4_294_967_295, cycle("z").switch_after(4_294_967_295, cycle("ab")))
+  rest =
+    cycle("y").switch_after(u32.max_value(), cycle("z").switch_after(u32.max_value(), cycle("ab")))
   stream = cycle("x").switch_after(2, rest)
   expect first(5, stream) == "xxyyy"
   expect spelled_repeat(stream, 1_000_000) == "unknown"
@@ -148,13 +149,13 @@ test "a switch adds at most 52 bytes to its two streams' cycles, however they're
 }
 
 test "a band that's never reached still counts toward the size" {
-  huge = cycle("ab").mirror(counts([0xffff_ffff]))
+  huge = cycle("ab").mirror(counts([u32.max_value()]))
   stream = cycle("x").switch_after(5, huge).switch_after(3, cycle("z"))
   expect compile(stream) fails TooLarge { .. }
 }
 
 test "a border that doubles 60 times is refused before it fills the memory" {
-  width: u32 = each(0, 1, 0xffff_ffff)
+  width: u32 = each(0, 1, u32.max_value())
   var stream = cycle("a")
   for _ in 0..60 { stream = stream.switch_after(width, stream) }
   expect compile(stream, 10_000) fails TooLarge { max_bytes: 10_000 }

@@ -1,4 +1,4 @@
-import stripes { compile, counts, find_repeat }
+import stripes { Count, compile, counts, find_repeat }
 import ../test/common { repeat_of }
 import ./letters { cycle, spelled, spelled_repeat, totals }
 
@@ -43,12 +43,12 @@ test "the budget stops the search in the middle of one slow thread" {
 }
 
 test "a stripe's width takes steps for its threads, up to the widest" {
+  largest = Count(u32.max_value())
   expect spelled_repeat(cycle("xy").stretch(cycle("a").stripe_widths(3))) == "(xxxyyy)"
-  expect spelled_repeat(cycle("xy").stretch(cycle("a").stripe_widths(4_294_967_295))) == "unknown"
+  expect spelled_repeat(cycle("xy").stretch(cycle("a").stripe_widths(largest))) == "unknown"
 
   // A large `widest` costs nothing if the stripes are narrow.
-  expect spelled_repeat(cycle("xy").stretch(cycle("aab").stripe_widths(4_294_967_295)), 100)
-    == "(xxy)"
+  expect spelled_repeat(cycle("xy").stretch(cycle("aab").stripe_widths(largest)), 100) == "(xxy)"
 }
 
 test "the budget is exact" {

@@ -37,7 +37,7 @@ pub fn sample(seed: u64, layers: Int) -> Sample<Color> {
 // comparison has to read them all. A register starts as 0, and the largest u32 also means `done`.
 fn palette(edit rng: random.Rng) -> List<Int> {
   if rng.below(4) == 0 { return [0, 1, 2] }
-  color = [0, 0xffff_ffff, rng.below(1 << 32)][rng.below(3)]
+  color = [0, Int(u32.max_value()), rng.below(1 << 32)][rng.below(3)]
   [color, color ^ (1 << rng.below(32)), rng.below(1 << 32)]
 }
 

@@ -19,7 +19,7 @@ expect first(8, cycle("xy").stretch(cycle("a").stripe_widths(3))) == "xxxyyyxx"
 expect first(8, cycle("xy").stretch(counts([5, 5, 7]).stripe_widths(9))) == "xxyxxyxx"
 
 test "each call keeps every bit of a color" {
-  a: Color = each(0, 0xffff_ffff)
+  a: Color = each(0, u32.max_value())
   b = a ^ (u32(1) << each(0..32))
   pair = colors([a, b])
   two = counts([2])
@@ -35,7 +35,7 @@ test "each call keeps every bit of a color" {
 test "values that differ in any one bit are in different stripes" {
   bit = u32(1) << each(0..32)
   expect first(6, cycle("xy").stretch(colors([0, 0, bit]).stripe_widths(9))) == "xxyxxy"
-  widths = counts([0xffff_ffff, 0xffff_ffff, Int(~bit)]).stripe_widths(9)
+  widths = counts([u32.max_value(), u32.max_value(), Int(~bit)]).stripe_widths(9)
   expect first(6, cycle("xy").stretch(widths)) == "xxyxxy"
 }
 
@@ -68,7 +68,7 @@ test "a stream's or a machine's refusal can be shown" {
 }
 
 test "a count may be as large as a u32, and no larger" {
-  expect first(3, cycle("ab").stretch(counts([0xffff_ffff]))) == "aaa"
+  expect first(3, cycle("ab").stretch(counts([u32.max_value()]))) == "aaa"
   expect counts([1 << 32]) fails :bad_count(0x1_0000_0000)
 }
 
@@ -168,7 +168,7 @@ test "the default limit is 64 MiB" {
 }
 
 test "a piece that's too long to hold is refused, unless the limit is raised" {
-  expect compile(cycle("ab").mirror(counts([0xffff_ffff]))) fails TooLarge { .. }
+  expect compile(cycle("ab").mirror(counts([u32.max_value()]))) fails TooLarge { .. }
   stream = cycle("ab").reverse(counts([1000]))
   expect compile(stream, max_bytes: 4000) fails TooLarge { max_bytes: 4000 }
   var reader = compile(stream, max_bytes: 5000).reader()
