@@ -1,4 +1,5 @@
 // The part of a warp that's between its edges.
+import ./unrolling { thread_of, unrolled }
 import ./values { Color, Stripe, woven }
 
 // The first `size` threads of `lead_in` and then `cycle` laid end to end.
@@ -9,17 +10,13 @@ pub fn Body.color_at(self, at: Int) -> Color {
   require 0 <= at < @size
   claim result == @threads()[at]
 
-  if at < @lead_in.size { return @lead_in[at] }
-  @cycle[(at - @lead_in.size) % @cycle.size]
+  thread_of(@lead_in, @cycle, at)
 }
 
 // The rest is only for claims.
 
-pub spec fn Body.threads(self) -> List<Color> { range_list(0, @size).map(at => @unrolled(at)) }
-
-pub spec fn Body.unrolled(self, at: Int) -> Color {
-  if at < 0 { return 0 }
-  if at < @lead_in.size { @lead_in[at] } else { @cycle[(at - @lead_in.size) % @cycle.size] }
+pub spec fn Body.threads(self) -> List<Color> {
+  range_list(0, @size).map(at => unrolled(@lead_in, @cycle, at))
 }
 
 pub spec fn framed(body: [Color], edge: [Stripe]) -> List<Color> {

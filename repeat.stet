@@ -2,6 +2,7 @@
 // takes longer to come around than its colors do, as it does for the cycle `abab`.
 import ./machine { Machine, Reader }
 import ./position { Position }
+import ./unrolling { thread_of, unrolled }
 import ./values { Color, Stripe, woven }
 
 part proofs/repeat
@@ -24,14 +25,6 @@ pub fn Repeat.thread_at(self, position: Int) -> Color {
   claim result == @unrolled(position)
 
   thread_of(@lead_in, @threads, position)
-}
-
-fn thread_of(lead_in: [Color], cycle: [Color], position: Int) -> Color {
-  proved require cycle.size > 0 and position >= 0
-  claim result == Source.lists(lead_in, cycle).thread(position)
-
-  if position < lead_in.size { return lead_in[position] }
-  cycle[(position - lead_in.size) % cycle.size]
 }
 
 // Takes a machine's loop that starts as early as it can, and returns the stream's shortest repeat.
@@ -220,22 +213,12 @@ pub spec type Source = machine(Machine) | lists(lead_in: List<Color>, cycle: Lis
 pub spec fn Source.thread(self, index: Int) -> Color {
   match self {
     :machine(machine) => machine.thread(index)
-    :lists(lead_in, cycle) => {
-      if index < 0 or cycle.size == 0 { return 0 }
-      if index < lead_in.size { lead_in[index] } else { cycle[(index - lead_in.size) % cycle.size] }
-    }
+    :lists(lead_in, cycle) => unrolled(lead_in, cycle, index)
   }
 }
 
 // The thread at any position, once the repeat is laid end to end after the lead-in.
-pub spec fn Repeat.unrolled(self, index: Int) -> Color {
-  if index < 0 { return 0 }
-  if index < @lead_in.size {
-    @lead_in[index]
-  } else {
-    @threads[(index - @lead_in.size) % @threads.size]
-  }
-}
+pub spec fn Repeat.unrolled(self, index: Int) -> Color { unrolled(@lead_in, @threads, index) }
 
 // The lead-in, and then the repeat laid end to end, is the source's stream at every position.
 pub spec fn reproduces(found: Repeat, source: Source) -> Bool {

@@ -1,6 +1,7 @@
 // Works out the order in which to wind a warp's stripes, without visiting each of its ends.
 import ./body { Body, framed }
 import ./repeat { are_counts_of, are_stripes_of, stripes_of }
+import ./unrolling { unrolled }
 import ./values { Color, Stripe, Winding, wound, woven }
 
 part proofs/winding

@@ -3,8 +3,8 @@ part of winding
 
 // One of the warp's stripes begins or ends just before this thread of the body.
 spec fn divides(body: Body, beside: Color?, at: Int) -> Bool {
-  before = if at > 0 { body.unrolled(at - 1) } else { beside }
-  after = if at < body.size { body.unrolled(at) } else { beside }
+  before = if at > 0 { unrolled(body.lead_in, body.cycle, at - 1) } else { beside }
+  after = if at < body.size { unrolled(body.lead_in, body.cycle, at) } else { beside }
   before != after
 }
 
