@@ -1,6 +1,7 @@
 // The part of a warp that's between its edges.
+import ./gathering { woven }
 import ./unrolling { thread_of, unrolled }
-import ./values { Color, Stripe, woven }
+import ./values { Color, Stripe }
 
 // The first `size` threads of `lead_in` and then `cycle` laid end to end.
 pub data Body { lead_in: List<Color>, cycle: List<Color>, size: Size }

@@ -1,5 +1,6 @@
 // A warp's edge. It's kept as stripes, since one of them can be billions of threads wide.
-import ./values { Color, Stripe, woven }
+import ./gathering { woven }
+import ./values { Color, Stripe }
 
 part proofs/edge
 

@@ -3,7 +3,7 @@
 import ./machine { Machine, Reader }
 import ./position { Position }
 import ./unrolling { thread_of, unrolled }
-import ./values { Color, Stripe, woven }
+import ./values { Color }
 
 part proofs/repeat
 
@@ -102,21 +102,6 @@ fn count_colors(threads: [Color]) -> Map<Color, Int> {
   var counts = Map<Color, Int>()
   for color in threads { counts.increment(color) }
   counts
-}
-
-pub fn stripes_of(threads: [Color]) -> List<Stripe> {
-  claim are_stripes_of(result, threads)
-
-  var stripes = List<Stripe>()
-  for color in threads {
-    if edit stripes.last() is some(stripe) and stripe.color == color {
-      stripe.width += 1
-    } else {
-      stripes.push(Stripe { color, width: 1 })
-    }
-  }
-
-  stripes
 }
 
 // Reads once around the loop, and returns the shortest piece that makes it when it's laid end to
@@ -255,13 +240,6 @@ pub spec fn are_counts_of(counts: Map<Color, Int>, threads: [Color]) -> Bool {
     counts.has(color) == threads.has(color)
       and (counts.get(color) else 0) == threads.count_of(color)
   }
-}
-
-// The stripes hold just these threads, in order, and each is as wide as it can be.
-pub spec fn are_stripes_of(stripes: [Stripe], threads: [Color]) -> Bool {
-  woven(stripes) == threads
-    and (every stripe in stripes { stripe.width > 0 })
-    and every i in 1..stripes.size { stripes[i - 1].color != stripes[i].color }
 }
 
 pub spec fn Loop.is_valid(self) -> Bool { @start >= 0 and @size > 0 and @repeats(@start, @size) }

@@ -23,14 +23,6 @@ test "colors are counted in one repeat, without the lead-in" {
   expect counts.keys() == [5, 0] and counts.values() == [2, 1]
 }
 
-test "stripes are as wide as they can be, and hold every thread" (bits: [Bool]) {
-  threads = bits.map(bit => u32(Int(bit)))
-  stripes = stripes_of(threads)
-  expect stripes.flat_map(stripe => List.filled(stripe.width, stripe.color)) == threads
-  expect stripes.all(stripe => stripe.width > 0)
-  expect every i in 1..stripes.size { stripes[i - 1].color != stripes[i].color }
-}
-
 // Tries every repeat and every lead-in, shortest first, against three times around the loop.
 // Returns the sizes of the lead-in and the repeat.
 fn shortest_in_loop(threads: [Color], loop_start: Size) -> (Int, Int) {

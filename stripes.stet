@@ -10,6 +10,7 @@ import ./body
 import ./colorway
 import ./compiler
 import ./fit { ample_room, is_fitted, lacks_turning_point }
+import ./gathering { are_stripes_of, woven }
 import ./layout
 import ./machine
 import ./plan { Plan }
@@ -264,9 +265,9 @@ pub fn find_repeat(machine: Machine, max_steps: Int) -> Outcome {
 
 // Gathers neighboring threads of one color into stripes, which is how a warp is written down.
 pub fn stripes_of(threads: [Color]) -> List<Stripe> {
-  claim repeat.are_stripes_of(result, threads)
+  claim are_stripes_of(result, threads)
 
-  repeat.stripes_of(threads)
+  gathering.stripes_of(threads)
 }
 
 // Makes a colorway of a repeat, by making all of the swaps at once. Like any found repeat, it's as
@@ -288,19 +289,16 @@ pub fn swap_yarns(found: Repeat, swaps: [Swap]) -> Repeat fails SwappedTwice {
 // Lays a repeat into at most `ends` ends, with `edge` on both sides, outermost stripe first. Its
 // time and memory follow the lead-in, the repeat and the number of edge stripes, and not the ends.
 pub fn lay_warp(found: Repeat, ends: Int, fit: Fit, edge: [Stripe] = []) -> Warp fails BadWarp {
-  spec room = ends - 2 * values.woven(edge).size
+  spec room = ends - 2 * woven(edge).size
 
   claim if succeeds { result.threads() == body.framed(result.body_threads(), edge) }
   claim if succeeds { is_fitted(result.body_threads(), found, fit, room) }
   claim if succeeds { result.ends == result.threads().size and result.ends <= ends }
   claim if succeeds and fit is :balanced(_) { result.threads() == result.threads().reversed() }
   claim if succeeds { repeat.are_counts_of(result.end_counts, result.threads()) }
+  claim if succeeds { are_stripes_of(result.winding.written(), result.threads()) }
   claim if succeeds {
-    repeat.are_stripes_of(result.winding.written(), result.threads())
-  }
-
-  claim if succeeds {
-    side = values.woven(edge).size
+    side = woven(edge).size
     lead_in = if fit is :balanced(_) { 0 } else { found.lead_in.size }
     result.winding.has_block_in(side + lead_in, result.ends - side, found.threads.size)
   }

@@ -6,6 +6,8 @@
 
 pub module
 
+import ./gathering { woven }
+
 pub type Color = u32
 
 pub data Stripe { color: Color, width: Int }
@@ -66,11 +68,6 @@ BadWarp is Shown {
 }
 
 // The rest is only for claims.
-
-internal spec fn woven(stripes: [Stripe]) -> List<Color> {
-  last = stripes.last() else return []
-  woven(stripes[..stripes.size - 1]) + range_list(0, last.width).map(_ => last.color)
-}
 
 // Every stripe, in the order that it's wound.
 pub spec fn Winding.written(self) -> List<Stripe> { @opening + wound(@block, @times) + @closing }

@@ -2,8 +2,9 @@
 import ./body { Body, framed }
 import ./edge { Edge }
 import ./fit { Room, ample_room, fitted, is_fitted, lacks_turning_point }
-import ./repeat { Repeat, are_counts_of, are_stripes_of }
-import ./values { BadWarp, Color, Fit, Stripe, Winding, woven }
+import ./gathering { are_stripes_of, woven }
+import ./repeat { Repeat, are_counts_of }
+import ./values { BadWarp, Color, Fit, Stripe, Winding }
 import ./winding { count_ends, wind }
 
 pub type Warp {

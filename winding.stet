@@ -1,8 +1,9 @@
 // Works out the order in which to wind a warp's stripes, without visiting each of its ends.
 import ./body { Body, framed }
-import ./repeat { are_counts_of, are_stripes_of, stripes_of }
+import ./gathering { are_stripes_of, are_wide, joined, stripes_of, woven }
+import ./repeat { are_counts_of }
 import ./unrolling { unrolled }
-import ./values { Color, Stripe, Winding, wound, woven }
+import ./values { Color, Stripe, Winding, wound }
 
 part proofs/winding
 
@@ -18,7 +19,7 @@ pub fn wind(edge: [Stripe], body: Body) -> Winding {
     body.cycle.size,
   )
 
-  proof woven_reversed(edge)
+  proof gathering.woven_reversed(edge)
   Placement { start, times } = place_block(body, edge.last()?.color)
   if times == 0 {
     opening = joined(joined(edge, all_stripes(body)), edge.reversed())
@@ -98,35 +99,6 @@ fn stripes_between(body: Body, from: Int, to: Int) -> List<Stripe> {
   stripes_of(List.filled_by(to - from, at => body.color_at(from + at)))
 }
 
-// Puts one list after another, and makes any neighbors that share a color into one stripe.
-fn joined(left: [Stripe], right: [Stripe]) -> List<Stripe> {
-  proved require are_wide(left) and are_wide(right)
-  claim are_stripes_of(result, woven(left) + woven(right))
-
-  var stripes = List<Stripe>()
-  add_all(edit stripes, left)
-  add_all(edit stripes, right)
-  stripes
-}
-
-fn add_all(edit stripes: List<Stripe>, more: [Stripe]) {
-  proved require are_stripes_of(stripes, woven(stripes)) and are_wide(more)
-  claim are_stripes_of(stripes, woven(old stripes) + woven(more))
-
-  for stripe in more { add(edit stripes, stripe) }
-}
-
-fn add(edit stripes: List<Stripe>, stripe: Stripe) {
-  proved require are_stripes_of(stripes, woven(stripes)) and stripe.width > 0
-  claim are_stripes_of(stripes, woven(old stripes) + woven([stripe]))
-
-  if edit stripes.last() is some(last) and last.color == stripe.color {
-    last.width += stripe.width
-  } else {
-    stripes.push(stripe)
-  }
-}
-
 // Totals the ends of each color, in the order that the colors first appear.
 pub fn count_ends(winding: Winding) -> Map<Color, Int> {
   proved require are_wide(winding.written()) and (winding.times > 0 or winding.block.is_empty())
@@ -150,10 +122,4 @@ fn tally(edit counts: Map<Color, Int>, stripes: [Stripe], times: Int) {
   for stripe in stripes {
     counts.get_or_insert(stripe.color, 0) += stripe.width * times
   }
-}
-
-// The claims above are written in terms of these definitions, which are never compiled.
-
-spec fn are_wide(stripes: [Stripe]) -> Bool {
-  every stripe in stripes { stripe.width > 0 }
 }

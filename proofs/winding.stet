@@ -25,44 +25,6 @@ proof fn boundary_comes_again(body: Body, beside: Color?, start: Int, times: Int
   claim if times > 0 and end < body.size { divides(body, beside, end) }
 }
 
-proof fn woven_join(left: [Stripe], right: [Stripe]) {
-  claim woven(left + right) == woven(left) + woven(right)
-  decreases right.size
-
-  if right.size > 0 { woven_join(left, right[..right.size - 1]) }
-}
-
-proof fn woven_reversed(stripes: [Stripe]) {
-  claim woven(stripes.reversed()) == woven(stripes).reversed()
-  decreases stripes.size
-
-  if stripes.last() is some(last) {
-    rest = stripes[..stripes.size - 1]
-    woven_reversed(rest)
-    prove stripes.reversed() == [last] + rest.reversed()
-    woven_join([last], rest.reversed())
-  }
-}
-
-proof fn outer_threads(stripes: [Stripe]) {
-  require are_wide(stripes)
-  claim woven(stripes).first() == stripes.first()?.color
-  claim woven(stripes).last() == stripes.last()?.color
-  decreases stripes.size
-
-  if stripes.size > 0 { outer_threads(stripes[..stripes.size - 1]) }
-}
-
-// Whole stripes stay whole when they're joined where the color changes.
-proof fn stripes_join(left: [Stripe], before: [Color], right: [Stripe], after: [Color]) {
-  require are_stripes_of(left, before), are_stripes_of(right, after)
-  require before.size == 0 or after.size == 0 or before[before.size - 1] != after[0]
-  claim are_stripes_of(left + right, before + after)
-
-  woven_join(left, right)
-  outer_threads(right)
-}
-
 proof fn windings_are_whole(block: [Stripe], body: Body, start: Int, times: Int, end: Int) {
   require start >= body.lead_in.size, times > 0, end == start + times * body.cycle.size
   require start + body.cycle.size <= end <= body.size
@@ -76,7 +38,7 @@ proof fn windings_are_whole(block: [Stripe], body: Body, start: Int, times: Int,
     last = end - body.cycle.size
     windings_are_whole(block, body, start, times - 1, last)
 
-    stripes_join(wound(block, times - 1), threads[start..last], block, threads[last..end])
+    gathering.stripes_join(wound(block, times - 1), threads[start..last], block, threads[last..end])
   }
 }
 
@@ -96,8 +58,8 @@ proof fn parts_make_the_warp(winding: Winding, edge: [Stripe], body: Body, start
   after = body.threads()[end..] + woven(edge).reversed()
   blocks = wound(winding.block, winding.times)
   windings_are_whole(winding.block, body, start, winding.times, end)
-  stripes_join(winding.opening, before, blocks, middle)
-  stripes_join(winding.opening + blocks, before + middle, winding.closing, after)
+  gathering.stripes_join(winding.opening, before, blocks, middle)
+  gathering.stripes_join(winding.opening + blocks, before + middle, winding.closing, after)
 }
 
 spec fn has_color(stripes: [Stripe], color: Color) -> Bool {
