@@ -1,5 +1,6 @@
 // Reduces a repeat to the shortest one that can be seen in the threads. A machine's state often
 // takes longer to come around than its colors do, as it does for the cycle `abab`.
+import ./counting { are_counts_of, count_colors }
 import ./machine { Machine, Reader }
 import ./position { Position }
 import ./unrolling { thread_of, unrolled }
@@ -94,14 +95,6 @@ fn as_repeat(stream: Loop, take lead_in: List<Color>, take threads: List<Color>)
 
   thread_counts = count_colors(threads)
   Repeat { lead_in, threads, thread_counts }
-}
-
-fn count_colors(threads: [Color]) -> Map<Color, Int> {
-  claim are_counts_of(result, threads)
-
-  var counts = Map<Color, Int>()
-  for color in threads { counts.increment(color) }
-  counts
 }
 
 // Reads once around the loop, and returns the shortest piece that makes it when it's laid end to
@@ -234,13 +227,6 @@ pub spec fn repeats(source: Source, from: Int, period: Int) -> Bool {
 pub spec fn Repeat.is_reduced(self) -> Bool { is_shortest(self, :lists(@lead_in, @threads)) }
 
 pub spec fn Repeat.is_counted(self) -> Bool { are_counts_of(@thread_counts, @threads) }
-
-pub spec fn are_counts_of(counts: Map<Color, Int>, threads: [Color]) -> Bool {
-  every color: Color {
-    counts.has(color) == threads.has(color)
-      and (counts.get(color) else 0) == threads.count_of(color)
-  }
-}
 
 pub spec fn Loop.is_valid(self) -> Bool { @start >= 0 and @size > 0 and @repeats(@start, @size) }
 

@@ -9,6 +9,7 @@ pub module
 import ./body
 import ./colorway
 import ./compiler
+import ./counting { are_counts_of }
 import ./fit { ample_room, is_fitted, lacks_turning_point }
 import ./gathering { are_stripes_of, woven }
 import ./layout
@@ -295,7 +296,7 @@ pub fn lay_warp(found: Repeat, ends: Int, fit: Fit, edge: [Stripe] = []) -> Warp
   claim if succeeds { is_fitted(result.body_threads(), found, fit, room) }
   claim if succeeds { result.ends == result.threads().size and result.ends <= ends }
   claim if succeeds and fit is :balanced(_) { result.threads() == result.threads().reversed() }
-  claim if succeeds { repeat.are_counts_of(result.end_counts, result.threads()) }
+  claim if succeeds { are_counts_of(result.end_counts, result.threads()) }
   claim if succeeds { are_stripes_of(result.winding.written(), result.threads()) }
   claim if succeeds {
     side = woven(edge).size

@@ -1,11 +1,12 @@
 // Lays a repeat into a warp, which is an edge, a body, and the edge reversed.
 import ./body { Body, framed }
+import ./counting { are_counts_of, count_ends }
 import ./edge { Edge }
 import ./fit { Room, ample_room, fitted, is_fitted, lacks_turning_point }
 import ./gathering { are_stripes_of, woven }
-import ./repeat { Repeat, are_counts_of }
+import ./repeat { Repeat }
 import ./values { BadWarp, Color, Fit, Stripe, Winding }
-import ./winding { count_ends, wind }
+import ./winding { wind }
 
 pub type Warp {
   pub readonly ends: Int,  // How many are used, which may be fewer than were given.

@@ -1,7 +1,6 @@
 // Works out the order in which to wind a warp's stripes, without visiting each of its ends.
 import ./body { Body, framed }
 import ./gathering { are_stripes_of, are_wide, joined, stripes_of, woven }
-import ./repeat { are_counts_of }
 import ./unrolling { unrolled }
 import ./values { Color, Stripe, Winding, wound }
 
@@ -97,29 +96,4 @@ fn stripes_between(body: Body, from: Int, to: Int) -> List<Stripe> {
   claim are_stripes_of(result, body.threads()[from..to])
 
   stripes_of(List.filled_by(to - from, at => body.color_at(from + at)))
-}
-
-// Totals the ends of each color, in the order that the colors first appear.
-pub fn count_ends(winding: Winding) -> Map<Color, Int> {
-  proved require are_wide(winding.written()) and (winding.times > 0 or winding.block.is_empty())
-  claim are_counts_of(result, woven(winding.written()))
-
-  var counts = Map<Color, Int>()
-  tally(edit counts, winding.opening, 1)
-  tally(edit counts, winding.block, winding.times)
-  tally(edit counts, winding.closing, 1)
-  proof tallies_are_counts(counts, winding)
-  counts
-}
-
-fn tally(edit counts: Map<Color, Int>, stripes: [Stripe], times: Int) {
-  claim every color: Color {
-    counts.has(color) == ((old counts).has(color) or has_color(stripes, color))
-      and (counts.get(color) else 0)
-        == ((old counts).get(color) else 0) + ends_of(stripes, color) * times
-  }
-
-  for stripe in stripes {
-    counts.get_or_insert(stripe.color, 0) += stripe.width * times
-  }
 }
