@@ -1,6 +1,7 @@
 // Swaps the yarns of a repeat that's already been found.
 import ./position { Position }
-import ./repeat { Repeat, shortest_of }
+import ./reduction { shortest_from_lists }
+import ./repeat { Repeat }
 import ./values { Color, Swap, SwappedTwice }
 
 pub fn swap_yarns(found: Repeat, swaps: [Swap]) -> Repeat fails SwappedTwice {
@@ -17,7 +18,7 @@ pub fn swap_yarns(found: Repeat, swaps: [Swap]) -> Repeat fails SwappedTwice {
   new_colors = by_old_color(swaps)
 
   // If two yarns become one, the stream may repeat sooner, or begin to repeat earlier.
-  shortest_of(recolored(found.lead_in, new_colors), recolored(found.threads, new_colors))
+  shortest_from_lists(recolored(found.lead_in, new_colors), recolored(found.threads, new_colors))
 }
 
 fn by_old_color(swaps: [Swap]) -> Map<Color, Color> {

@@ -1,7 +1,8 @@
 // Finds where a machine's state comes around, by Brent's method.
 import ./machine { Machine, same_words_pull_alike }
 import ./position { Position }
-import ./repeat { Loop, Repeat, is_shortest, repeats, reproduces }
+import ./reduction { Loop, shortest_from_machine }
+import ./repeat { Repeat, is_shortest, repeats, reproduces }
 
 part proofs/search
 
@@ -22,7 +23,7 @@ pub fn find_repeat(machine: Machine, max_steps: Int) -> Outcome {
   sighting = find_loop(machine, max_steps) else return :unknown
   start = find_lead_in(machine, sighting)
   stream = Loop { source: proof_only(:machine(machine)), start, size: sighting.size }
-  :found(repeat.shortest(machine, stream))
+  :found(shortest_from_machine(machine, stream))
 }
 
 // Returns a state that comes around and how long it takes, or none if the steps run out first.

@@ -34,6 +34,8 @@ for place in 'Stream<u32>.largest' Machine.program Reader.state Repeat.threads W
   refused private-field "pub fn change(edit a: $type, b: $type) { a.$field = b.$field }"
 done
 
+refused not-public 'pub fn forge() -> stripes.Repeat { stripes.Repeat.new([], [1, 1]) }'
+
 # The only calls are those in stripes.stet.
 for file in "$package"/*.stet; do
   module=$(basename "$file" .stet)

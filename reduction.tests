@@ -44,7 +44,7 @@ test "every stream of two colors and up to 12 threads is reduced as far as it ca
         repeat = repeat_of_loop(threads, loop_start)
         expect (repeat.lead_in.size, repeat.threads.size) == shortest_in_loop(threads, loop_start)
         expect List.filled_by(size, at => repeat.thread_at(at)) == threads
-        expect shortest_of(threads[..loop_start], threads[loop_start..]) == repeat
+        expect shortest_from_lists(threads[..loop_start], threads[loop_start..]) == repeat
       }
     }
   }
@@ -54,13 +54,13 @@ test "one odd thread makes the whole cycle the repeat, though its size has 240 d
   var threads = List.filled(720_720, u32(0))
   threads[each(0, 360_360, 720_719)] = 1
   expect repeat_of_loop(threads, 0).threads.size == 720_720
-  expect shortest_of([], threads).threads.size == 720_720
+  expect shortest_from_lists([], threads).threads.size == 720_720
 }
 
 test "a listed lead-in gives up many repeats, and part of one more" {
   var lead_in: List<Color> = [9, 3]
   for _ in 0..1000 { lead_in.extend([1, 2, 3]) }
-  repeat = shortest_of(lead_in, [1, 2, 3, 1, 2, 3])
+  repeat = shortest_from_lists(lead_in, [1, 2, 3, 1, 2, 3])
   expect repeat.lead_in == [9] and repeat.threads == [3, 1, 2]
   expect repeat.thread_counts.keys() == [3, 1, 2] and repeat.thread_counts.values() == [1, 1, 1]
 }

@@ -1,5 +1,5 @@
 // Facts about periods, which show that the reduced repeat is exact and that none is shorter.
-part of repeat
+part of reduction
 
 // A thread is the same as the one at its place in the first repeat.
 proof fn falls_back(stream: Loop, period: Int, offset: Int) {
