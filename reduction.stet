@@ -9,20 +9,22 @@ import ./values { Color }
 
 part proofs/reduction
 
-// A stream that's known to come around every `size` threads from `start` on.
+// Says that a source's threads come around every `size` threads, from `start` on.
 pub data Loop { source: ProofOnly<Source>, start: Int, size: Int }
 
 // Takes a machine's loop that starts as early as it can, and returns the stream's shortest repeat.
-pub fn shortest_from_machine(machine: Machine, stream: Loop) -> Repeat {
-  proved require stream.is_of(machine) and stream.is_valid() and stream.starts_earliest()
+pub fn shortest_from_machine(machine: Machine, known_loop: Loop) -> Repeat {
+  proved require known_loop.is_of(machine)
+    and known_loop.is_valid()
+    and known_loop.starts_earliest()
   claim reproduces(result, :machine(machine))
   claim is_shortest(result, :machine(machine))
   claim result.is_counted()
-  claim result.lead_in.size == stream.start and result.threads.size <= stream.size
+  claim result.lead_in.size == known_loop.start and result.threads.size <= known_loop.size
 
   var reader = machine.reader()
-  lead_in = reader.read(stream.start)
-  as_repeat(stream, lead_in, read_period(stream, reader))
+  lead_in = reader.read(known_loop.start)
+  known_loop.as_repeat(lead_in, known_loop.read_period(reader))
 }
 
 // Returns the shortest repeat of the stream that's `lead_in`, and then `cycle` laid end to end.
@@ -44,37 +46,37 @@ pub fn shortest_from_lists(lead_in: [Color], cycle: [Color]) -> Repeat {
     start -= 1
   }
 
-  stream = Loop { source: proof_only(source), start, size: cycle.size }
+  known_loop = Loop { source: proof_only(source), start, size: cycle.size }
   threads = List.filled_by(cycle.size, at => thread_of(lead_in, cycle, start + at))
-  period = next_period(stream, threads, 1)
-  proof divisor_repeats(stream, period, stream.size / period)
-  as_repeat(stream, lead_in[..start], threads[..period])
+  period = known_loop.next_period(threads, 1)
+  proof known_loop.divisor_repeats(period, known_loop.size / period)
+  known_loop.as_repeat(lead_in[..start], threads[..period])
 }
 
-// Takes the threads before a loop and those of its shortest period.
-fn as_repeat(stream: Loop, take lead_in: List<Color>, take threads: List<Color>) -> Repeat {
-  proved require stream.is_valid() and stream.starts_earliest() and stream.follows(lead_in)
-  proved require stream.begins_with(threads) and stream.may_have_period(threads.size)
-  proved require stream.repeats(stream.start, threads.size)
-  claim reproduces(result, stream.source) and is_shortest(result, stream.source)
+// Takes the threads before the loop and those of its shortest period.
+fn Loop.as_repeat(self, take lead_in: List<Color>, take threads: List<Color>) -> Repeat {
+  proved require @is_valid() and @starts_earliest() and @follows(lead_in)
+  proved require @begins_with(threads) and @may_have_period(threads.size)
+  proved require @repeats(@start, threads.size)
+  claim reproduces(result, @source) and is_shortest(result, @source)
   claim result.is_counted() and result.lead_in == lead_in and result.threads == threads
 
   prove every from: Position {
     every size: Position {
-      if from.index >= 0 and size.index > 0 and stream.repeats(from.index, size.index) {
-        size.index >= threads.size and from.index >= stream.start
+      if from.index >= 0 and size.index > 0 and @repeats(from.index, size.index) {
+        size.index >= threads.size and from.index >= @start
       }
     }
   } by {
-    nothing_is_shorter(stream, threads.size, from.index, size.index)
+    @nothing_is_shorter(threads.size, from.index, size.index)
   }
 
   prove every at: Position {
-    if at.index >= stream.start {
-      stream.thread(at.index) == threads[(at.index - stream.start) % threads.size]
+    if at.index >= @start {
+      @thread(at.index) == threads[(at.index - @start) % threads.size]
     }
   } by {
-    falls_back(stream, threads.size, at.index - stream.start)
+    @falls_back(threads.size, at.index - @start)
   }
 
   Repeat(lead_in, threads)
@@ -82,15 +84,15 @@ fn as_repeat(stream: Loop, take lead_in: List<Color>, take threads: List<Color>)
 
 // Reads once around the loop, and returns the shortest piece that makes it when it's laid end to
 // end. The loop may be far too long to hold, so a thread that fits the period so far isn't kept.
-fn read_period(stream: Loop, take reader: Reader) -> List<Color> {
-  proved require stream.is_valid() and stream.has_reader_at(reader, 0)
-  claim stream.begins_with(result) and stream.may_have_period(result.size)
-  claim stream.repeats(stream.start, result.size)
+fn Loop.read_period(self, take reader: Reader) -> List<Color> {
+  proved require @is_valid() and @has_reader_at(reader, 0)
+  claim @begins_with(result) and @may_have_period(result.size)
+  claim @repeats(@start, result.size)
 
   var kept = List<Color>(), period = 1
-  for at in 0..stream.size {
-    invariant stream.has_reader_at(reader, at) and stream.begins_with(kept)
-    invariant stream.may_have_period(period) and stream.agrees(period, at - period)
+  for at in 0..@size {
+    invariant @has_reader_at(reader, at) and @begins_with(kept)
+    invariant @may_have_period(period) and @agrees(period, at - period)
 
     // The period only grows, so this never holds more than two repeats.
     invariant min(at, period) <= kept.size <= min(at, 2 * period)
@@ -101,45 +103,45 @@ fn read_period(stream: Loop, take reader: Reader) -> List<Color> {
       continue
     }
 
-    proof falls_back(stream, period, at - period)
+    proof @falls_back(period, at - period)
     if thread == kept[at % period] { continue }
 
     // The period was wrong, but it still gives the threads that were passed over.
     while kept.size < at {
-      invariant stream.begins_with(kept) and period <= kept.size <= at
+      invariant @begins_with(kept) and period <= kept.size <= at
 
       kept.push(kept[kept.size - period])
     }
 
     kept.push(thread)
-    proof skip_past_mismatch(stream, period, at - period)
-    period = next_period(stream, kept, past_mismatch(period, at - period))
+    proof @skip_past_mismatch(period, at - period)
+    period = @next_period(kept, past_mismatch(period, at - period))
   }
 
-  proof divisor_repeats(stream, period, stream.size / period)
+  proof @divisor_repeats(period, @size / period)
   kept.truncate(period)
   kept.shrink_to_fit()
   kept
 }
 
 // Returns the first period from `from` on that divides the loop, and fits its first `threads`.
-fn next_period(stream: Loop, threads: [Color], from: Int) -> Int {
-  proved require stream.is_valid() and stream.begins_with(threads)
-  proved require from > 0 and stream.has_no_period_below(from)
-  claim result >= from and stream.may_have_period(result)
-  claim stream.agrees(result, threads.size - result)
+fn Loop.next_period(self, threads: [Color], from: Int) -> Int {
+  proved require @is_valid() and @begins_with(threads)
+  proved require from > 0 and @has_no_period_below(from)
+  claim result >= from and @may_have_period(result)
+  claim @agrees(result, threads.size - result)
   claim terminates
 
   var period = from
   loop {
-    invariant from <= period <= stream.size and stream.has_no_period_below(period)
-    decreases stream.size - period
+    invariant from <= period <= @size and @has_no_period_below(period)
+    decreases @size - period
 
-    copies = stream.size / period
-    if copies * period != stream.size {
+    copies = @size / period
+    if copies * period != @size {
       // Only a divisor will do, and the next one fits `copies` times at most.
-      proof skip_to_divisor(stream, period, copies, stream.size.ceil_div(copies))
-      period = stream.size.ceil_div(copies)
+      proof @skip_to_divisor(period, copies, @size.ceil_div(copies))
+      period = @size.ceil_div(copies)
       continue
     }
 

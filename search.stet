@@ -22,8 +22,8 @@ pub fn find_repeat(machine: Machine, max_steps: Int) -> Outcome {
 
   sighting = find_loop(machine, max_steps) else return :unknown
   start = find_lead_in(machine, sighting)
-  stream = Loop { source: proof_only(:machine(machine)), start, size: sighting.size }
-  :found(shortest_from_machine(machine, stream))
+  known_loop = Loop { source: proof_only(:machine(machine)), start, size: sighting.size }
+  :found(shortest_from_machine(machine, known_loop))
 }
 
 // Returns a state that comes around and how long it takes, or none if the steps run out first.
