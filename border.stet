@@ -115,3 +115,7 @@ pub spec fn start_of(bands: [Band], index: Int) -> Int {
     start_of(bands, index - 1) + (bands.get(index - 1)?.width else 0)
   }
 }
+
+// Whether a border has a `turn` register, which remembers its current band. A lone band doesn't
+// need one, since it's current until its count reaches 0, and the ground is from then on.
+pub spec fn has_turn(bands: [Band]) -> Bool { bands.size != 1 }

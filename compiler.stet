@@ -111,27 +111,7 @@ fn Compiler.write(edit self, job: Job) {
       begin_piece = @add_stream(lengths, @add(:begin_turn(turn, 0, 2, left, entry)))
       @code[entry] = :count_down(left, pull, begin_piece)
     }
-    :switch(_, _, _) => {
-      max_bands = @max_bytes / instruction_bytes
-      Border { bands, ground } = border_of(plan, max_bands)
-        else fail TooLarge { max_bytes: @max_bytes }
-      lefts = u32(@words.size)
-      start = u32(@code.size)
-      for count, band in bands {
-        invariant @has_added_sources(old self, border.streams_of(plan)[..count], next)
-        invariant @has_added_widths(old self, bands[..count])
-
-        _ = @add_register(band.width)
-        _ = @add_stream(band.plan, next)
-      }
-
-      end = @add_stream(ground, next)
-      @code[entry] = if bands.size == 1 {
-        :count_down(lefts, start, end)
-      } else {
-        :follow_bands(@add_register(start), start, end, lefts, entry)
-      }
-    }
+    :switch(_, _, _) => @write_border(job)
     // The whole piece is pushed before any of it is given out.
     :reverse(source, lengths, longest) => {
       left = @add_register(0)
@@ -154,6 +134,42 @@ fn Compiler.write(edit self, job: Job) {
       @jobs.push(Job { plan: source, entry, next: measure })
     }
   }
+}
+
+// Writes a switch, and all that are directly inside it. Each band has a register that counts down
+// its threads.
+fn Compiler.write_border(edit self, job: Job) {
+  proved require @is_charged()
+
+  Job { plan, entry, next } = job
+  Border { bands, ground } = border_within(plan, @max_bytes)
+  lefts = u32(@words.size)
+  start = u32(@code.size)
+  for count, band in bands {
+    invariant @has_added_sources(old self, border.streams_of(plan)[..count], next)
+    invariant @has_added_widths(old self, bands[..count])
+
+    _ = @add_register(band.width)
+    _ = @add_stream(band.plan, next)
+  }
+
+  end = @add_stream(ground, next)
+
+  // A lone band's count already says whether it or the ground is current. So it does without a
+  // `turn`, which would cost a register and a step, and take a lone switch past its 28 bytes.
+  @code[entry] = if bands.size == 1 {
+    :count_down(lefts, start, end)
+  } else {
+    turn = @add_register(start)
+    :follow_bands(turn, start, end, lefts, entry)
+  }
+}
+
+// Bands are listed before they're charged for, so the list needs a limit of its own. Each band
+// takes at least one instruction, so this refuses no border that would have fit.
+fn border_within(plan: Frozen<Plan>, max_bytes: u32) -> Border {
+  max_bands = max_bytes / instruction_bytes
+  border_of(plan, max_bands) else fail TooLarge { max_bytes }
 }
 
 // Returns the address that pulls a thread from a new reader of `plan`, and then goes to `next`.

@@ -1,6 +1,6 @@
 // Says where a compiled plan's instructions, registers and values are. It's only for claims: the
 // compiler is proved to write this layout, and the machine to give the plan's threads from it.
-import ./border { Band, bands_of }
+import ./border { Band, bands_of, has_turn }
 import ./machine { Program }
 import ./plan { Plan }
 
@@ -26,9 +26,10 @@ pub spec fn own_extent(plan: Plan) -> Extent {
     :stretch(_, _) | :select(_, _) => Extent { code: 4, words: 2 }
     :interleave(sources, none) => Extent { code: sources.size, words: 1 }
     :interleave(sources, some(_)) => Extent { code: sources.size + 3, words: 2 }
+    // Each band and the ground has an entry. Each band has a count, and any `turn` follows those.
     :switch(_, _, _) => {
-      bands = bands_of(plan).size
-      Extent { code: bands + 1, words: if bands == 1 { 1 } else { bands + 1 } }
+      bands = bands_of(plan)
+      Extent { code: bands.size + 1, words: bands.size + if has_turn(bands) { 1 } else { 0 } }
     }
     :reverse(_, _, longest) | :mirror(_, _, longest) => Extent { code: 5, words: 2 + Int(longest) }
     :stripe_widths(_, _) => Extent { code: 1, words: 2 }
@@ -166,11 +167,12 @@ pub spec fn is_written(program: Program, node: Node) -> Bool {
       end = u32(node.start.code + bands.size)
       turn = u32(node.start.words + bands.size)
       (every i, band in bands { program.first_words[word + i] == band.width })
-        and if bands.size == 1 {
-          at_entry == :count_down(word, code, end)
-        } else {
+        and if has_turn(bands) {
           at_entry == :follow_bands(turn, code, end, word, entry)
             and program.first_words[turn] == code
+        } else {
+          // A lone band's count is enough to choose between it and the ground.
+          at_entry == :count_down(word, code, end)
         }
     }
     :reverse(_, _, _) => at_entry == :pop(word + 1, next, code + 4)

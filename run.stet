@@ -1,6 +1,6 @@
 // What the instructions do, as values. It's only for claims: the machine is proved to take these
 // steps, and the steps to give a compiled plan's threads.
-import ./border { Band, bands_of, start_of }
+import ./border { Band, bands_of, has_turn, start_of }
 import ./layout { Node, is_compiled }
 import ./machine { Program }
 import ./plan { Plan, remainder, or_ones }

@@ -28,7 +28,7 @@ spec fn share_of(plan: Plan) -> Int {
 proof fn border_takes_its_share(plan: Plan) {
   claim share_of(plan) - 28 <= bytes_of(plan) <= share_of(plan)
   claim if plan is :switch(_, _, _) {
-    bytes_of(plan) == share_of(plan) - if bands_of(plan).size == 1 { 4 } else { 0 }
+    bytes_of(plan) == share_of(plan) - if has_turn(bands_of(plan)) { 0 } else { 4 }
   }
 
   if plan is :switch(_, _, _) {

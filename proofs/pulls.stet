@@ -149,10 +149,12 @@ spec fn Visit.switch(self, bands: List<Band>, count: Int) -> Visit {
   unfold layout.is_written(@run.program, @node)
   current = current_band(@node, @now().words, bands)
   is_used_up = current < bands.size and @word(current) == 0
-  if is_used_up and bands.size > 1 { return @step().switch(bands, count) }
+
+  // It takes a step to move a `turn` on. A lone band has none, so it goes straight to the ground.
+  if is_used_up and has_turn(bands) { return @step().switch(bands, count) }
+  band = if is_used_up { bands.size } else { current }
 
   // Just this band gives a thread, since the earlier ones have ended and the later haven't begun.
-  band = if is_used_up { 1 } else { current }
   prove every i in 0..band { start_of(bands, i) + bands[i].width <= count } by {
     border.starts_grow(bands, i + 1, band)
   }

@@ -112,7 +112,7 @@ spec fn has_followed(node: Node, words: [u32], bands: [Band], count: Int) -> Boo
 }
 
 spec fn current_band(node: Node, words: [u32], bands: [Band]) -> Int {
-  if bands.size == 1 { 0 } else { word(words, node.start.words + bands.size) - node.start.code }
+  if has_turn(bands) { word(words, node.start.words + bands.size) - node.start.code } else { 0 }
 }
 
 // The stack is within its room, and has the source's threads from `start` on.
