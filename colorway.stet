@@ -4,17 +4,8 @@ import ./reduction { shortest_from_lists }
 import ./repeat { Repeat }
 import ./values { Color, Swap, SwappedTwice }
 
+// Its claims are on the public `swap_yarns` in stripes.stet, whose proof reads this body.
 pub fn swap_yarns(found: Repeat, swaps: [Swap]) -> Repeat fails SwappedTwice {
-  claim fails == names_a_color_twice(swaps)
-  claim if fails SwappedTwice(failure) { is_first_named_twice(failure.color, swaps) }
-  claim if succeeds { is_colorway(result, found, swaps) }
-  claim if succeeds { result.is_reduced() and result.is_counted() }
-  claim if succeeds {
-    result.lead_in.size <= found.lead_in.size and result.threads.size <= found.threads.size
-  }
-
-  claim terminates
-
   new_colors = by_old_color(swaps)
 
   // If two yarns become one, the stream may repeat sooner, or begin to repeat earlier.
@@ -41,7 +32,7 @@ fn recolored(threads: [Color], new_colors: Map<Color, Color>) -> List<Color> {
   threads.map(color => new_colors.get(color) else color)
 }
 
-// The claims above are written in terms of these definitions, which are never compiled.
+// The claims above and in stripes.stet use these definitions, which are never compiled.
 
 // At every position, forever, the colorway has the original's thread with its yarn swapped.
 pub spec fn is_colorway(colorway: Repeat, original: Repeat, swaps: [Swap]) -> Bool {

@@ -2,7 +2,7 @@
 import ./machine { Machine, same_words_pull_alike }
 import ./position { Position }
 import ./reduction { Loop, shortest_from_machine }
-import ./repeat { Repeat, is_shortest, repeats, reproduces }
+import ./repeat { Repeat, repeats }
 
 part proofs/search
 
@@ -12,14 +12,8 @@ pub type Outcome = found(Repeat) | unknown
 // The state at `start` came again `size` threads later. The loop may have begun before `start`.
 data Sighting { start: ProofOnly<Position>, size: Int }
 
+// Its claims are on the public `find_repeat` in stripes.stet, whose proof reads this body.
 pub fn find_repeat(machine: Machine, max_steps: Int) -> Outcome {
-  claim if result is :found(found) { reproduces(found, :machine(machine)) }
-  claim if result is :found(found) { is_shortest(found, :machine(machine)) }
-  claim if result is :found(found) { found.is_counted() }
-  claim if budget_is_enough(machine, max_steps) { result is :found(_) }
-  claim if result is :found(found) { is_within_budget(found, machine, max_steps) }
-  claim terminates
-
   sighting = find_loop(machine, max_steps) else return :unknown
   start = find_lead_in(machine, sighting)
   known_loop = Loop { source: proof_only(:machine(machine)), start, size: sighting.size }
@@ -96,7 +90,7 @@ fn find_lead_in(machine: Machine, sighting: Sighting) -> Int {
   lead_in
 }
 
-// The claims above are written in terms of these definitions, which are never compiled.
+// The claims above and in stripes.stet use these definitions, which are never compiled.
 
 // After `lead_in` threads, a reader's state comes again every `size` threads.
 pub spec data StateLoop { lead_in: Int, size: Int }

@@ -1,9 +1,8 @@
 // Lays a repeat into a warp, which is an edge, a body, and the edge reversed.
 import ./body { Body, framed }
-import ./counting { are_counts_of, count_ends }
+import ./counting { count_ends }
 import ./edge { Edge }
-import ./fit { Room, ample_room, fitted, is_fitted, lacks_turning_point }
-import ./gathering { are_stripes_of, woven }
+import ./fit { Room, fitted }
 import ./repeat { Repeat }
 import ./values { BadWarp, Color, Fit, Stripe, Winding }
 import ./winding { wind }
@@ -19,32 +18,8 @@ pub type Warp {
 }
   claim @ends == @body.size + 2 * @edge.width
 
+// Its claims are on the public `lay_warp` in stripes.stet, whose proof reads this body.
 pub fn lay(found: Repeat, ends: Int, fit: Fit, edge_stripes: [Stripe]) -> Warp fails BadWarp {
-  spec room = ends - 2 * woven(edge_stripes).size
-
-  claim if succeeds {
-    result.threads() == framed(result.body_threads(), edge_stripes)
-  }
-
-  claim if succeeds { is_fitted(result.body_threads(), found, fit, room) }
-  claim if succeeds { result.ends == result.threads().size and result.ends <= ends }
-  claim if succeeds and fit is :balanced(_) { result.threads() == result.threads().reversed() }
-  claim if succeeds { are_counts_of(result.end_counts, result.threads()) }
-  claim if succeeds { are_stripes_of(result.winding.written(), result.threads()) }
-  claim if succeeds {
-    side = woven(edge_stripes).size
-    lead_in = if fit is :balanced(_) { 0 } else { found.lead_in.size }
-    result.winding.has_block_in(side + lead_in, result.ends - side, found.threads.size)
-  }
-
-  claim if has_bad_number(ends, edge_stripes) {
-    fails BadWarp.bad_number(_)
-  } else if lacks_turning_point(found, fit) {
-    fails BadWarp.no_turning_point
-  } else {
-    succeeds or (room < ample_room(found, fit) and fails BadWarp.too_few_ends(_))
-  }
-
   check_number(ends)
   for stripe in edge_stripes { check_number(stripe.width) }
 
@@ -68,7 +43,7 @@ pub fn Warp.color_at(self, end: Int) -> Color {
   if depth < @edge.width { @edge.color_at(depth) } else { @body.color_at(end - @edge.width) }
 }
 
-// The claims above are written in terms of these definitions, which are never compiled.
+// The claims above and in stripes.stet use these definitions, which are never compiled.
 
 // Every thread of the warp, in order.
 pub spec fn Warp.threads(self) -> List<Color> { framed(@body.threads(), @edge.stripes) }
