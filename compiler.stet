@@ -6,7 +6,7 @@ import ./border { Band, Border, border_of }
 import ./layout { Extent, Node }
 import ./machine { Address, Instruction, Program, Register }
 import ./plan { Plan }
-import ./values { TooLarge }
+import ./values { TooLarge, largest_u32 }
 
 part proofs/compiler
 

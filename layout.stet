@@ -3,6 +3,7 @@
 import ./border { Band, bands_of, has_turn }
 import ./machine { Program }
 import ./plan { Plan }
+import ./values { largest_u32 }
 
 part proofs/layout
 
@@ -197,7 +198,7 @@ pub spec fn extent_of(program: Program) -> Extent {
 }
 
 pub spec fn Node.has_room_in(self, program: Program) -> Bool {
-  extent_of(program).bytes() <= u32.max_value()
+  extent_of(program).bytes() <= largest_u32
     and 0 <= @entry < program.code.size
     and 0 <= @next <= machine.done
     and Extent {}.is_within(@start)

@@ -7,7 +7,7 @@ import ./layout
 import ./plan { Plan }
 import ./position { Position }
 import ./run { Run, Snapshot }
-import ./values { Color }
+import ./values { Color, largest_u32 }
 
 part proofs/machine
 
@@ -15,7 +15,7 @@ pub type Address = u32   // A position in the code.
 pub type Register = u32  // A position in a reader's words.
 
 pub const entry: Address = 0
-pub const done: Address = u32.max_value()
+pub const done: Address = largest_u32
 
 pub type Instruction =
   // Loads the next of `values[start..end]`, going around.
@@ -158,7 +158,7 @@ internal fn Reader.has_state_of(self, other: Reader) -> Bool {
 // Runs one instruction, and returns the address of the next.
 inline fn State.execute(edit self, program: Program, at: Address, edit thread: u32) -> Address {
   spec stepped = Snapshot { at, thread: old thread, words: old @words }.step(program)
-  proved require stepped is not none and @words.size <= u32.max_value()
+  proved require stepped is not none and @words.size <= largest_u32
   claim stepped is some(after) and @is_snapshot(after, result, thread)
   claim @origin() == (old self).origin()
   claim never panics
@@ -237,7 +237,7 @@ inline fn State.rotate(edit self, register: Register, start: u32, end: u32) -> u
 
 // Every change goes through here. If one missed the fingerprint, equal states could seem to differ.
 inline fn State.write(edit self, register: Register, value: u32) {
-  proved require register < @words.size <= u32.max_value()
+  proved require register < @words.size <= largest_u32
   claim @words == (old @words).with_item_at(register, value)
   claim @origin() == (old self).origin() by { origin_is_kept(old self, self, register, value) }
   claim never panics

@@ -4,6 +4,7 @@ import ./border { Band, bands_of, has_turn, start_of }
 import ./layout { Node, is_compiled }
 import ./machine { Program }
 import ./plan { Plan, remainder, or_ones }
+import ./values { largest_u32 }
 
 part proofs/states, proofs/pulls
 
@@ -90,7 +91,7 @@ spec fn Snapshot.go(self, at: Int) -> Snapshot { Snapshot { ..self, at } }
 spec fn Snapshot.load(self, thread: u32) -> Snapshot { Snapshot { ..self, thread } }
 
 spec fn Snapshot.set(self, register: Int, value: Int) -> Snapshot? {
-  if not (0 <= register < @words.size and 0 <= value <= u32.max_value()) { return none }
+  if not (0 <= register < @words.size and 0 <= value <= largest_u32) { return none }
   Snapshot { ..self, words: @words.with_item_at(register, u32(value)) }
 }
 

@@ -18,7 +18,7 @@ import ./plan { Plan }
 import ./position { Position }
 import ./repeat
 import ./search
-import ./values
+import ./values { largest_u32 }
 import ./warp
 
 pub type Machine = machine.Machine
@@ -70,7 +70,7 @@ pub fn colors(cycle: [Color]) -> Stream<Color> fails BadStream {
 
 // Goes around these counts forever.
 pub fn counts(cycle: [Int]) -> Stream<Count> fails BadStream {
-  claim fails == (cycle.is_empty() or any count in cycle { count < 1 or count > u32.max_value() })
+  claim fails == (cycle.is_empty() or any count in cycle { count < 1 or count > largest_u32 })
   claim if succeeds {
     every at: Position {
       if at.index >= 0 { result.at(at.index) == cycle[at.index % cycle.size] }

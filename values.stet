@@ -8,6 +8,10 @@ pub module
 
 import ./gathering { woven }
 
+// Use this in place of `u32.max_value()`. If the claims make that call themselves, every importer
+// has to prove dozens of them again.
+internal const largest_u32 = u32.max_value()
+
 pub type Color = u32
 
 pub data Stripe { color: Color, width: Int }
@@ -33,7 +37,7 @@ BadStream is Shown {
   fn text(self) -> Text {
     match self {
       :empty => "a stream can't be made from an empty list"
-      :bad_count(count) => "a count has to be from 1 to {u32.max_value()}, but one is {count}"
+      :bad_count(count) => "a count has to be from 1 to {largest_u32}, but one is {count}"
     }
   }
 }
@@ -60,7 +64,7 @@ BadWarp is Shown {
   fn text(self) -> Text {
     match self {
       :bad_number(number) =>
-        "the ends and each edge width have to be from 1 to {u32.max_value()}, but one is {number}"
+        "the ends and each edge width have to be from 1 to {largest_u32}, but one is {number}"
       :no_turning_point => "the repeat has no turning point, so it can't be balanced"
       :too_few_ends(needed) => "this warp needs at least {needed} ends"
     }

@@ -4,7 +4,7 @@ import ./counting { count_ends }
 import ./edge { Edge }
 import ./fit { Room, fitted }
 import ./repeat { Repeat }
-import ./values { BadWarp, Color, Fit, Stripe, Winding }
+import ./values { BadWarp, Color, Fit, Stripe, Winding, largest_u32 }
 import ./winding { wind }
 
 pub type Warp {
@@ -31,7 +31,7 @@ pub fn lay(found: Repeat, ends: Int, fit: Fit, edge_stripes: [Stripe]) -> Warp f
 }
 
 fn check_number(number: Int) {
-  if number < 1 or number > u32.max_value() { fail BadWarp.bad_number(number) }
+  if number < 1 or number > largest_u32 { fail BadWarp.bad_number(number) }
 }
 
 // Returns the color of any end that's used, counting from 0.
@@ -51,6 +51,5 @@ pub spec fn Warp.threads(self) -> List<Color> { framed(@body.threads(), @edge.st
 pub spec fn Warp.body_threads(self) -> List<Color> { @body.threads() }
 
 pub spec fn has_bad_number(ends: Int, edge: [Stripe]) -> Bool {
-  most = u32.max_value()
-  not (1 <= ends <= most and every stripe in edge { 1 <= stripe.width <= most })
+  not (1 <= ends <= largest_u32 and every stripe in edge { 1 <= stripe.width <= largest_u32 })
 }

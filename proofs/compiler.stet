@@ -11,7 +11,7 @@ spec fn Compiler.is_charged(self) -> Bool {
 
 // Whether a finished program has all that's been written so far.
 spec fn Compiler.leads_to(self, program: Program) -> Bool {
-  layout.extent_of(program).bytes() <= u32.max_value()
+  layout.extent_of(program).bytes() <= largest_u32
     and @extent().is_within(layout.extent_of(program))
     and (every at, slot in @code { slot is none or slot == program.code[at] })
     and (every at, word in @words { program.first_words[at] == word })

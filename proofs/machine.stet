@@ -5,7 +5,7 @@ spec fn State.is_snapshot(self, snapshot: Snapshot, at: Address, thread: u32) ->
   snapshot.at == at
     and snapshot.thread == thread
     and snapshot.words == @words
-    and @words.size <= u32.max_value()
+    and @words.size <= largest_u32
 }
 
 // A pull depends on nothing but the words that it starts from.
@@ -27,7 +27,7 @@ spec fn weighted_sum(words: [u32]) -> Int {
 }
 
 proof fn one_word_changes(words: [u32], register: u32, value: u32) {
-  require register < words.size <= u32.max_value()
+  require register < words.size <= largest_u32
   claim weighted_sum(words.with_item_at(register, value))
     == weighted_sum(words) + (value - words[register]) * weight(register)
   decreases words.size
@@ -44,7 +44,7 @@ spec fn State.origin(self) -> Int {
 }
 
 proof fn origin_is_kept(before: State, after: State, register: u32, value: u32) {
-  require register < before.words.size <= u32.max_value()
+  require register < before.words.size <= largest_u32
   require after.words == before.words.with_item_at(register, value)
   require after.fingerprint
     == before.fingerprint +% (u64(value) -% u64(before.words[register])) *% weight(register)

@@ -155,7 +155,7 @@ proof fn is_undisturbed(node: Node, before: [u32], after: [u32], count: Int) {
 // A node that's ready to run, with all of its registers inside the program's.
 pub spec fn is_runnable(program: Program, node: Node) -> Bool {
   is_compiled(program, node)
-    and layout.extent_of(program).bytes() <= u32.max_value()
+    and layout.extent_of(program).bytes() <= largest_u32
     and node.plan.is_sound()
     and node.end().words <= program.first_words.size
 }
