@@ -1,33 +1,69 @@
 # stripes
-Endless streams of colored threads that stretch, interleave, mirror and count one another, and a machine that finds where a stripe sequence truly begins to repeat. It also makes colorways of that repeat, and lays it into a warp. It's a Stet package. Add it to a program with `stet add DIR loom/stripes`, where DIR is this folder.
+This is a Stet package for designing striped cloth. You describe an endless stream of colored threads, by stretching, interleaving and mirroring simple cycles. The package finds where that stream truly begins to repeat, and tells you the order in which to wind it onto a loom.
+
+## From a design to a winding order
+In your own Stet project, run `stet add DIR loom/stripes`, where DIR is this folder. Then save this as weave.stet:
 
 ```stet
-import loom/stripes { colors, compile, counts, find_repeat }
+import loom/stripes { Color, Stripe, colors, compile, counts, find_repeat, lay_warp, stripes_of }
 
-const black: u32 = 0  // A color is any u32 that you choose.
-const gold: u32 = 1
-const green: u32 = 2
+const black: Color = 0  // A color is any u32 that you choose.
+const gold: Color = 1
+const green: Color = 2
+const names: List<Text> = ["black", "gold", "green"]
+
+fn written(list: [Stripe]) -> Text {
+  list.map(stripe => "{stripe.width} {names[stripe.color]}").join(", ")
+}
 
 fn main() {
-  bands = colors([gold, green]).stretch(counts([2, 1])).mirror(counts([3]))
-  machine = compile(colors([black, gold]).switch_after(2, bands))
+  // A border of black and gold comes before 2 gold and 1 green, which are mirrored.
+  ground = colors([gold, green]).stretch(counts([2, 1])).mirror(counts([3]))
+  design = colors([black, gold]).switch_after(2, ground)
 
-  var reader = machine.reader()
-  Console.print("{reader.read(9)}")  // [0, 1, 1, 1, 2, 2, 1, 1, 1]
-
-  match find_repeat(machine, max_steps: 1_000_000) {
-    :found(repeat) => {
-      Console.print("{repeat.lead_in} then {repeat.threads}")  // [0] then [1, 1, 1, 2, 2, 1]
-      Console.print("{repeat.thread_counts[gold]} gold")       // 4 gold
-    }
-    :unknown => Console.print("the budget ran out")
+  :found(repeat) = find_repeat(compile(design), max_steps: 1_000_000) else {
+    Console.print("The budget ran out, so the repeat is unknown.")
+    return
   }
+
+  Console.print("Lead-in: {written(stripes_of(repeat.lead_in))}")
+  Console.print("Repeat: {written(stripes_of(repeat.threads))}")
+
+  // Center the repeat on a loom of 100 ends, with 4 black threads at each edge.
+  warp = lay_warp(repeat, 100, :balanced(:wider), [Stripe { color: black, width: 4 }])
+  Console.print("Open with {written(warp.winding.opening)}.")
+  Console.print("Wind {written(warp.winding.block)}, {warp.winding.times} times.")
+  Console.print("Close with {written(warp.winding.closing)}.")
+  Console.print("{warp.end_counts[gold]} of the {warp.ends} ends are gold.")
 }
 ```
-The border has two threads, but the lead-in has only one, since the gold thread already belongs to the repeat. demo/main.stet designs a strip of kente, and prints its repeat and a warp.
 
-## Building streams
-A stream holds either colors or counts, and each call below works on both, so widths can be mirrored or stretched too. A stream has no position: each use of it starts from its beginning. Here letters stand for colors, and each list goes around forever.
+`stet run weave.stet` prints:
+
+```text
+Lead-in: 1 black
+Repeat: 3 gold, 2 green, 1 gold
+Open with 4 black.
+Wind 2 green, 4 gold, 15 times.
+Close with 2 green, 4 black.
+60 of the 100 ends are gold.
+```
+
+The *lead-in* is the threads that come before the repeat begins. The border has two threads, but the lead-in has only one, since the gold thread already belongs to the repeat. A *warp* is all of the threads on the loom, and each of those is an *end*. For a larger example, demo/main.stet designs a strip of kente.
+
+## What's proved, and what's only tested
+Stet proves these rules for every design, whenever a call gives an answer:
+- The machine gives the threads that your calls describe, and its readers never disturb each other.
+- The lead-in, and then the repeat laid end to end, is your stream exactly. Neither could be shorter, and each color's count is right.
+- A colorway, which is a repeat in other yarns, has just the swaps that you asked for, and is as short as it can be.
+- The winding order, written out, is the warp thread for thread, and never splits a stripe. The warp fits your loom, its totals are right, and a balanced one reads the same from either side.
+
+It's only tested that a warp gets the right center and the best block to wind, and that the number in its refusal is right. The same goes for how much memory a call takes, and that most calls don't panic. Speed is only measured. [The last section](#the-proofs-and-tests-in-full) has the whole list.
+
+## Reference
+
+### Building streams
+A stream holds either colors or counts, and each call below works on both, so widths can be mirrored or stretched too. Each use of a stream starts from its beginning. Here letters stand for colors, and each list goes around forever.
 
 | Call | What it does | Example |
 |-|-|-|
@@ -41,47 +77,26 @@ A stream holds either colors or counts, and each call below works on both, so wi
 | `s.switch_after(n, t)` | Gives n threads of s, and then t | `xy`, 3 and `abc` give `xyxabcabc…` |
 | `s.stripe_widths(widest)` | Counts the threads in each stripe. One that's wider than `widest` counts as several | `aabccc` gives the counts 2 1 3 … |
 
-An empty list fails with `BadStream`, and so does a number outside 1 to 2^32 - 1 in `counts`. `widest` is a `Count`, which has the same range, so check a number from outside with `Count.of`.
+An empty list fails with `BadStream`, and so does a count outside 1 to 4,294,967,295. A width can't be 0, so use `select` to leave threads out. `widest` is a `Count`, which has the same range, so check a number from outside with `Count.of`.
 
-Choose a `widest` that your loom could hold, and don't use 4,294,967,295 to mean "no limit". A width isn't known until its whole stripe has been read, up to `widest` threads. A solid color's stripe never ends, so with the largest `widest`, a reader stalls for 20 s or more on each width. `find_repeat` still stops at its budget.
+For a border of several bands, put one `switch_after` inside another. The same bands give the same machine however you join them, and its time and steps grow in proportion to their threads and their number.
 
-For a border of several bands, put one `switch_after` inside another. Each band can go before the rest or after the others, or you can join them half to half. The same bands give the same machine either way, and its time and steps grow in step with their threads. A border of 16,000 bands of 100 threads is built and searched in about 0.04 s.
-
-## Running them
-- `compile(stream, max_bytes)` returns a Machine. It fails with `TooLarge` if the code and one reader's state would take more than `max_bytes`, which is 64 MiB by default. A reverse or a mirror needs four bytes for each thread of its longest possible piece.
-- `machine.reader()` starts at the first thread, and has `next()` and `read(count)`. A copy of a reader goes on by itself from the same place. A reader has no budget, so `next()` takes as long as it needs to pass every thread that a `select` drops, and to read each whole stripe that `stripe_widths` measures, up to its `widest`.
-- `find_repeat(machine, max_steps)` returns `:found(repeat)` or `:unknown`. A repeat has `lead_in`, `threads`, `thread_counts` for one repeat, and `thread_at(position)`. A color that's only in the lead-in isn't in `thread_counts`, so look it up with `get`. The answer takes four bytes for each thread, and only `max_steps` limits its size.
+### Reading a stream and finding its repeat
+- `compile(stream, max_bytes)` returns a machine. It fails with `TooLarge` if the code and one reader's state would take more than `max_bytes`, which is 64 MiB by default.
+- `machine.reader()` starts at the first thread, and has `next()` and `read(count)`. A copy of a reader goes on by itself from the same place.
+- `find_repeat(machine, max_steps)` returns `:found(repeat)`, or `:unknown` if that budget runs out. It finds a state that comes around, by Brent's method, and reduces the threads in between to the shortest repeat.
+- A repeat has `lead_in`, `threads`, `thread_at(position)`, and `thread_counts` for one repeat. A color that's only in the lead-in isn't in `thread_counts`, so look it up with `get`.
 - `stripes_of(threads)` gathers threads into stripes, each with a color and a width.
 
-The search uses Brent's method to find a state that comes around, and compares only two states while it does. With the machine and a passing copy, that can take four times `max_bytes`. The threads between the two visits are then reduced to the shortest repeat that can be seen. It keeps just the lead-in and at most two repeats in memory, however many threads there were. A step is one instruction, and a thread usually takes one or two for each call that it passes through. Switches that are directly inside one another count as one call, with one more step at the end of each band.
-
-The budget has to follow the *state*, which has a lead-in and a loop of its own. If those are L and P threads long, allow the steps that the stream's first 2L + 3P threads take. Both can be far longer than what's visible: a border of 1,000 threads is in the state's lead-in even if it looks just like the repeat.
-
-In bench/main.stet, a step takes about 3 ns, and a repeat of 34 million threads is found and counted in about 1 s.
-
-## Making a colorway
-`swap_yarns(repeat, swaps)` changes a found repeat's colors, with no machine and no budget. Every thread of a swap's `from` color becomes its `to` color, in the lead-in too. With the repeat from above:
-
-```stet
-swaps = [stripes.Swap { from: gold, to: green }, stripes.Swap { from: green, to: gold }]
-colorway = stripes.swap_yarns(repeat, swaps)
-Console.print("{colorway.lead_in} then {colorway.threads}")  // [0] then [2, 2, 2, 1, 1, 2]
-```
+### Making a colorway
+`swap_yarns(repeat, swaps)` returns a repeat in other yarns, and leaves the original unchanged. It needs no machine or budget. `Swap { from: gold, to: green }` makes every gold thread green, in the lead-in too.
 
 The swaps happen all at once, so two colors can trade places. A swap of a color for itself, or of one that the design doesn't use, changes nothing. A list that names an old color twice fails with `SwappedTwice`, whose `color` is the first to be named a second time. Nothing else is refused.
 
-The original is unchanged, and the colorway is a repeat like any other, so it's as short as it can be. If two yarns become one, its repeat or its lead-in may be shorter than the original's: `abac` with c to b gives `ab`, and its counts are for those two threads. Compare the two by `thread_at`, and not by an index into `threads`.
+If two yarns become one, the colorway's repeat or lead-in may be shorter than the original's. `abac` with c to b gives `ab`, and its counts are for those two threads. So compare the two by `thread_at`, and not by an index into `threads`.
 
-A repeat of ten million threads takes about 0.1 s with 5,000 swaps, and 1 s with five million.
-
-## Laying a warp
-`lay_warp(repeat, ends, fit, edge)` fits a found repeat to a loom. The warp is the edge, a body, and the edge reversed, so the body's room is the ends less both edges. The edge is a list of stripes, outermost first, and can be left out. With the repeat from above:
-
-```stet
-warp = stripes.lay_warp(repeat, 100, :balanced(:wider), [stripes.Stripe { color: black, width: 4 }])
-Console.print("{warp.end_counts[gold]} of {warp.ends} ends")  // 60 of 100 ends
-Console.print("wind the block {warp.winding.times} times")    // wind the block 15 times
-```
+### Laying a warp
+`lay_warp(repeat, ends, fit, edge)` fits a repeat to a loom. The warp is the edge, a body, and the edge reversed, so the body's room is the ends less both edges. The edge is a list of stripes, outermost first, and can be left out.
 
 | Fit | The body | It needs room for |
 |-|-|-|
@@ -103,81 +118,78 @@ It fails with a `BadWarp`, the first of these that applies:
 2. `:no_turning_point`, for a balanced fit of a repeat that has none.
 3. `:too_few_ends(needed)`, with the least number that would do. A very wide edge can need more than you're allowed to ask for.
 
-Time and memory follow the lead-in, the repeat and the number of edge stripes, and not the ends. A repeat of ten million threads is laid into four billion ends in under half a second, or in 1.5 s if it has five million colors.
-
-## Passing things on to Python
+### Passing things on to Python
 Your program's own `export fn` can fail with `BadStream`, `TooLarge`, `SwappedTwice` or `BadWarp`, and can take or return a `Stripe`, a `Swap`, a `Fit`, a `Center` or a `Winding`. Streams, machines, readers, repeats and warps don't cross. test/python/ has such a program, and the Python that calls it.
 
 Two names gain an underscore there. `TooLarge` is `TooLarge_`, since Stet's binding has a `TooLarge` of its own, and a swap's `from` is `from_`.
 
-## What's proved
-Only a reader's `next` is proved never to panic. For every other call, these rules cover the times that it returns or fails. They all assume that memory doesn't run out, and none says how long a call takes.
+## Limits
+**A budget may have to be far larger than the repeat suggests.** It follows the machine's *state*, which has a lead-in and a loop of its own. If those are L and P threads long, allow the steps that the stream's first 2L + 3P threads take. A border of 1,000 threads is in the state's lead-in even if it looks just like the repeat, and even a solid color can be `:unknown`.
 
-**The calls.** For any design, at every position:
-- Each call in the table gives the stream that's described there. The exact wording is its claim in stripes.stet.
-- A compiled machine has that same stream. A reader starts at its first thread, and `next` and `read` give the threads in order. `next` always returns, and a reversed piece always has room.
-- Readers don't disturb each other. What one gives depends only on how many threads it has pulled, and a copy goes on from the same place.
-- A reader's state never grows.
+A step is one instruction, and a thread usually takes one or two for each call that it passes through. Switches that are directly inside one another count as one call, with one more step at the end of each band.
 
-**The repeat.** If `find_repeat` reports one:
-- The lead-in, and then the repeat laid end to end, is the design's stream at every position, forever. `thread_at` gives the same.
-- The stream has no shorter repeat after any lead-in, and no repeat at all after a shorter lead-in.
-- `thread_counts` has exactly the repeat's colors, each with its number of threads.
+**A reader has no budget.** `next()` takes as long as it needs to pass every thread that a `select` drops, and to read each whole stripe that `stripe_widths` measures, up to its `widest`.
 
-**The budget.**
-- A budget that covers 2L + 3P threads, as advised above, always finds the repeat.
-- One that doesn't cover L + P threads always gives `:unknown`. In between, you may get either answer.
-- `find_repeat` and `compile` always end.
+**Don't use the largest `widest` to mean "no limit".** Choose one that your loom could hold. A solid color's stripe never ends, so with a `widest` of 4,294,967,295, a reader stalls for 20 s or more on each width. `find_repeat` still stops at its budget.
 
-L and P are the lead-in and loop of the machine's state, and not of the colors. Nothing is proved about how many steps they come to for a given design, so even a solid color can be `:unknown`.
+**`max_bytes` doesn't limit your program's memory.** It counts 24 bytes for an instruction, and 4 for a register or a value in a cycle. A reverse or a mirror needs 4 bytes for each thread of its longest possible piece. Compiling, each reader and each search take more on top of that. A search compares only two states, but with the machine and a passing copy it can take four times `max_bytes`.
 
-**The colorway.** If `swap_yarns` gives one:
-- At every position, forever, it has the original's thread, with its yarn swapped as you asked.
-- Its stream has no shorter repeat after any lead-in, and no repeat at all after a shorter lead-in. Neither its repeat nor its lead-in is longer than the original's.
-- `thread_counts` has exactly its repeat's colors, each with its number of threads.
+**Only `max_steps` limits the size of a repeat.** The answer takes 4 bytes for each thread. Reading it out holds the lead-in and at most two repeats, however long the search was.
 
-A list of swaps is refused if it names an old color twice, and never otherwise. The failure gives the first color to be named a second time. `swap_yarns` always ends, and the compiler ensures that it can't change the original.
+### Timings
+| Job | About |
+|-|-|
+| One step, in bench/main.stet | 3 ns |
+| Finding and counting a repeat of 34 million threads, also there | 1 s |
+| Building and searching a border of 16,000 bands of 100 threads | 0.04 s |
+| A colorway of ten million threads | 0.1 s with 5,000 swaps, and 1 s with five million |
+| Laying a repeat of ten million threads into four billion ends | Under 0.5 s, or 1.5 s with five million colors |
 
-**The warp.** If `lay_warp` gives one:
-- It's the edge, a body and the edge reversed, and `color_at` gives each of its ends. It never has more ends than were given.
-- An exact or whole body is the one in the table. A balanced body is at least a repeat wide, and is the widest run that fits around its turning point. That this is the turning point you asked for, or the wider of the two, is only tested.
-- A balanced warp reads the same from either side.
-- The winding order, written out, is the warp thread for thread, and never splits a stripe. A block is one repeat wide, and is wound in the body after any lead-in. That a block is found when there is one, and is the best, is only tested.
-- `end_counts` has exactly the warp's colors, each with its number of ends.
+A warp's time and memory follow the lead-in, the repeat and the number of edge stripes, and not the ends.
 
-**A warp's refusals.**
-- A bad number is always refused. Failing that, so is a balanced fit of a repeat that has no turning point.
-- Any other request gets its warp if there's the room that the table asks for, and otherwise `:too_few_ends`. The one case that's only tested is a balanced fit whose room is exactly one repeat.
-- The number in a refusal, such as the ends that are needed, is only tested.
+## The proofs and tests in full
+Only a reader's `next` is proved never to panic. For every other call, the proofs cover the times that it returns or fails. `next`, `compile`, `find_repeat` and `swap_yarns` are proved to end, and for `lay_warp` that's only tested. Every proof assumes that memory doesn't run out, and none says how long a call takes. The exact claims are in stripes.stet, and those that take several calls are in proved.stet.
 
-**The rest.**
-- `colors`, `counts` and `interleave` fail for an empty list or a count that's out of range, and never otherwise.
-- `compile` fails if the machine would be larger than `max_bytes`, and never otherwise. That counts 24 bytes for an instruction, and 4 for a register or a value in a cycle. It's no limit on your program's memory: compiling, each reader and each search take more on top of it.
+The tests look for panics with a repeat of 14 million threads, a lead-in of nine million, a state of 64 MiB, 1.8 million bands, calls nested 100,000 deep, a million swaps and a million edge stripes. Warps are tried up to the most ends, with a repeat of ten million threads.
+
+### Streams and machines
+It's also proved that:
+- Each call gives the stream in the table, a reversed piece always has room, and a reader's state never grows.
+- `colors`, `counts`, `interleave` and `compile` fail in just the cases above.
 - However switches are nested, a `switch_after` makes a machine at most 28 bytes larger than its two streams' machines together.
 - `stripes_of` keeps every thread in order, and makes each stripe as wide as it can be.
 
-That `next` never allocates is checked by the compiler in this package's own builds, and not in an importer's.
+It's only tested that:
+- The claims say what a designer would expect. A thousand random designs are compared with a plain model that shares nothing with them.
+- A reverse or a mirror isn't given too much room, the default limit is 64 MiB, and each refusal gives the right failure.
+- A border's steps follow its threads and bands, however they're joined.
+- Readers and searches can share a machine on several cores at once.
+- An importer can pass values on to Python, and can't forge or edit a stream, a machine, a reader, a repeat or a warp, or reach a private call.
 
-The proofs go from the calls to a plan (plan.stet) and its borders' bands (border.stet), to the instructions that it's compiled to (layout.stet), to what those do (run.stet), and then to the reader and the search. Their lemmas are in proofs/, and proved.stet has the rules that take several calls.
+### Repeats and colorways
+It's also proved that:
+- A budget that covers 2L + 3P threads always finds the repeat, and one that doesn't cover L + P always gives `:unknown`. In between, you may get either answer. Nothing is proved about how many steps those come to for a given design.
+- A colorway's counts are right, and neither its repeat nor its lead-in is longer than the original's. Swaps are refused just as described above.
 
-## What's only tested
-- That the calls' claims say what a designer would expect. A thousand random designs, with colors from all of a u32, are compared with a plain model that shares nothing with the claims.
-- That building, compiling and searching don't panic, up to a repeat of ten million threads, a state of 64 MiB, and calls nested 100,000 deep.
-- The memory that `find_repeat` takes. Random designs are given a long hidden lead-in or loop, and run under a limit that's set by the size of their answer.
-- How much room a reverse or a mirror is given. The proofs show that it's enough, but would allow too much. The default limit is only tested too.
-- The exact step at which `:unknown` turns into an answer, for a few small designs, and that a larger budget never loses an answer.
-- That a border's steps follow its threads and bands, however they're joined. Random borders of up to 1,000 bands are compared with the same threads as one band, and 1.8 million bands are tried in both orders.
-- What an importing program can pass on to Python, and that it can't forge or edit a stream, a machine, a reader, a repeat or a warp, or reach a private call.
-- Readers and searches that share a machine on several cores at once.
-- The order of `thread_counts`, and which failure each refusal of a stream gives.
-- The order of a colorway's counts. Every way to swap three yarns in a repeat of up to six threads, and random swaps in random designs, are compared with a plain model.
-- That making a colorway doesn't panic. That's tried up to a repeat of 14 million threads, a lead-in of nine million, and a million swaps.
-- Which turning point a warp is centered on, that its block is wound the most times and begins earliest, the order of `end_counts`, the number in a refusal, and whether a balanced fit is given when the room is exactly one repeat. Small warps for every two-color repeat of up to six threads, and random larger ones, are compared with a plain model that tries every choice.
-- That laying a warp ends, doesn't panic, and takes no memory for its ends. That's tried up to the most ends, a repeat of ten million threads, and a million edge stripes.
+It's only tested that:
+- A few small designs are found at an exact step, and a larger budget never loses an answer.
+- A search takes memory for its state and its answer, however long it runs.
+- `thread_counts` has its colors in the right order.
 
-Speed is only measured, by the benchmark, and by hand for borders, colorways and warps.
+### Warps
+It's also proved that:
+- The warp is the edge, a body and the edge reversed, and `color_at` gives each of its ends.
+- An exact or whole body is the one in the table. A balanced body is at least a repeat wide, and is the widest run that fits around its turning point.
+- A block is one repeat wide, and is wound in the body after any lead-in.
+- A request gets the first refusal that applies, and otherwise its warp. That leaves out a balanced fit whose room is exactly one repeat.
 
-## What's checked at run time
-- That `max_steps` and positions aren't negative, and that an end given to `color_at` is one that the warp uses.
-- That a stream which is used as widths or lengths was built without a 0. The proofs rely on this check, which no stream that the calls can make should fail.
-- That the compiler filled every address, and any index or sum that isn't proved safe.
+It's only tested, against a plain model that tries every choice, that:
+- The turning point is the one that you asked for, or the wider of the two.
+- A block is found when there is one, is wound the most times, and begins earliest.
+- The order of `end_counts` is right, and so are the number in a refusal, and the answer for a balanced fit whose room is exactly one repeat.
+
+### Other checks
+Stet checks that `next` never allocates, in this package's own builds but not in an importer's. These are checked at run time, and panic if they're false:
+- `max_steps` and positions aren't negative, and an end that's given to `color_at` is one that the warp uses.
+- A stream that's used as widths or lengths was built without a 0. The proofs rely on this check, which no stream that the calls can make should fail.
+- `compile` filled every address, and any index or sum that isn't proved safe is in range.
