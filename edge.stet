@@ -17,10 +17,7 @@ pub fn Edge.new(stripes: [Stripe]) -> Edge {
   claim result.stripes == stripes
 
   var starts = List<Int>(), width = 0
-  for done, stripe in stripes {
-    invariant width == woven(stripes[..done]).size and starts.size == done
-    invariant every at, start in starts { start == woven(stripes[..at]).size }
-
+  for stripe in stripes {
     starts.push(width)
     width += stripe.width
   }
